@@ -1,0 +1,31 @@
+// The tree that most tests use, with a short way to write one.
+import scan
+import zipper { Zipper }
+
+pub data Tree { label: Text, children: List<Tree> = [] }
+
+pub fn children_of(node: Tree) -> List<Tree> { node.children }
+
+// Reads a tree such as "a(b(c d) e)".
+pub fn tree(text: Str) -> Tree {
+  var input = scan.new(text)
+  parse_node(edit input)
+}
+
+const letters = ascii_set_where(c => c is 'a'..='z')
+
+fn parse_node(edit input: scan.Scanner) -> Tree {
+  var node = Tree { label: input.eat_word(letters) }
+  expect not node.label.is_empty()
+  if input.eat_token("(") {
+    while not input.eat_token(")") { node.children.push(parse_node(edit input)) }
+  }
+
+  node
+}
+
+pub fn cursor_at(text: Str, path: [Int]) -> Zipper<Tree> {
+  var cursor = Zipper.new(tree(text))
+  for index in path { expect cursor.down(children_of, index) }
+  cursor
+}
