@@ -1,9 +1,16 @@
 // A cursor for navigating, editing and walking any tree, which leaves the original untouched.
 //
-// The cursor knows nothing about your nodes. The calls that need to see inside one take
-// `children_of`, which lists a node's children from left to right.
+// The cursor can't see inside your nodes, so the calls that need to take a ChildrenOf or a Rebuild.
+// An edit's ancestors are only rebuilt when the cursor climbs to them, or is asked for the tree.
 
 pub module
+
+// Lists a node's children from left to right.
+pub type ChildrenOf<T> = fn(T) -> List<T>
+
+// Returns a node like the given one, with these children in place of its own. It may refuse them by
+// failing, and then the call that it was passed to fails too, and changes nothing.
+pub type Rebuild<T, E> = fn(T, take List<T>) -> T fails E
 
 // A position in a tree, with the way back to the root. A copy is independent of the original.
 pub type Zipper<T: Owned + Copy> {
@@ -11,14 +18,21 @@ pub type Zipper<T: Owned + Copy> {
   pub readonly focus: T,
   // One for each ancestor of the focus, starting with the root.
   levels: List<Level<T>>,
-}
+  // How many of the levels have a parent that doesn't show the edits below it yet. An edit puts
+  // all of its ancestors out of date, so these always come first.
+  stale: Size,
+} where stale <= levels.size
 
 // An ancestor, and its children on either side of the one that leads to the focus. Both lists end
 // with the nearest sibling, so a step sideways takes constant time.
 type Level<T: Owned + Copy> { parent: T, left: List<T>, right: List<T> }
 
+// Equal cursors behave alike. Two that reached the same place by different edits may be unequal.
+Zipper is Equal
+Level is Equal
+
 // Returns a cursor on the root of a tree.
-pub fn Zipper.new(take root: T) -> Zipper<T> { Zipper { focus: root, levels: [] } }
+pub fn Zipper.new(take root: T) -> Zipper<T> { Zipper { focus: root, levels: [], stale: 0 } }
 
 // The number of ancestors that the focus has, which is 0 at the root.
 pub fn Zipper.depth(self) -> Size { @levels.size }
@@ -26,8 +40,13 @@ pub fn Zipper.depth(self) -> Size { @levels.size }
 // The index of the child to take at each step from the root to the focus.
 pub fn Zipper.path(self) -> List<Int> { @levels.map(level => level.left.size) }
 
+// Returns the whole tree with every edit so far, and leaves the cursor where it is.
+pub fn Zipper.tree<T: Owned + Copy, E>(self, rebuild: Rebuild<T, E>) -> T fails E {
+  if @stale == 0 { @stored_node(0) } else { @rebuilt_ancestor(0, rebuild) }
+}
+
 // Moves to the first child, or to the one at `index`. Returns false if there's no such child.
-pub fn Zipper.down(edit self, children_of: fn(T) -> List<T>, index: Int = 0) -> Bool {
+pub fn Zipper.down(edit self, children_of: ChildrenOf<T>, index: Int = 0) -> Bool {
   var left = children_of(@focus)
   if index < 0 or index >= left.size { return false }
 
@@ -39,10 +58,15 @@ pub fn Zipper.down(edit self, children_of: fn(T) -> List<T>, index: Int = 0) -> 
 }
 
 // Moves to the parent. Returns false at the root.
-pub fn Zipper.up(edit self) -> Bool {
-  level = @levels.pop() else return false
-  @focus = level.parent
+pub fn Zipper.up<T: Owned + Copy, E>(edit self, rebuild: Rebuild<T, E>) -> Bool fails E {
+  if @levels.is_empty() { return false }
+  @climb_to(@levels.size - 1, rebuild)
   true
+}
+
+// Moves to the root, if the cursor isn't there already.
+pub fn Zipper.to_root<T: Owned + Copy, E>(edit self, rebuild: Rebuild<T, E>) fails E {
+  @climb_to(0, rebuild)
 }
 
 // Moves to the previous sibling. Returns false if there isn't one.
@@ -61,6 +85,46 @@ pub fn Zipper.right(edit self) -> Bool {
   true
 }
 
-// Two cursors are equal if they hold the same focus and the same way back.
-Zipper is Equal
-Level is Equal
+// Puts another subtree in the place of the focus, and stays on it.
+pub fn Zipper.replace(edit self, take subtree: T) {
+  @focus = subtree
+  @stale = @levels.size
+}
+
+// Moves to the ancestor at `depth`, or stays if that's the focus's own depth.
+fn Zipper.climb_to<T: Owned + Copy, E>(edit self, depth: Size, rebuild: Rebuild<T, E>) fails E {
+  require depth <= @levels.size
+
+  if depth < @stale {
+    @focus = @rebuilt_ancestor(depth, rebuild)
+    @stale = depth
+    @levels.truncate(depth)
+  } else if depth < @levels.size {
+    @levels.truncate(depth + 1)
+    @focus = @levels.remove(depth).parent
+  }
+}
+
+// Returns the stale ancestor at `depth` with the edits below it. This only reads the cursor, so
+// that a `rebuild` that fails partway up can't leave it half moved.
+fn Zipper.rebuilt_ancestor<T: Owned + Copy, E>(self, depth: Size, rebuild: Rebuild<T, E>) -> T
+    fails E {
+  require depth < @stale
+
+  var node: T = @stored_node(@stale)
+  for level in reverse @levels[depth..@stale] { node = rebuild(level.parent, level.around(node)) }
+  node
+}
+
+// The node at `depth` on the way to the focus, which is up to date unless its level is stale.
+fn Zipper.stored_node(self, depth: Size) -> read T {
+  if depth == @levels.size { @focus } else { @levels[depth].parent }
+}
+
+// All of the level's children from left to right, with `child` between the siblings.
+fn Level.around(self, take child: T) -> List<T> {
+  var children = copy @left
+  children.push(child)
+  children.append(@right.reversed())
+  children
+}

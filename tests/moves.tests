@@ -1,5 +1,5 @@
 import zipper { Zipper }
-import ./trees { children_of, cursor_at, tree }
+import ./trees { children_of, cursor_at, rebuild, tree }
 
 test "a cursor moves down, sideways and back up" {
   var cursor = Zipper.new(tree("a(b(c d) e)"))
@@ -8,8 +8,8 @@ test "a cursor moves down, sideways and back up" {
   expect cursor.down(children_of) and cursor.right() and cursor.focus == tree("d")
   expect cursor.depth() == 2 and cursor.path() == [0, 1]
   expect cursor.left() and cursor.focus == tree("c")
-  expect cursor.up() and cursor.right() and cursor.focus == tree("e")
-  expect cursor.up() and cursor.focus == tree("a(b(c d) e)")
+  expect cursor.up(rebuild) and cursor.right() and cursor.focus == tree("e")
+  expect cursor.up(rebuild) and cursor.focus == tree("a(b(c d) e)")
 }
 
 test "going down to a child by its index keeps its siblings in order" {
@@ -22,7 +22,7 @@ test "going down to a child by its index keeps its siblings in order" {
 test "the root has no parent and no siblings" {
   start = cursor_at("a(b)", [])
   var cursor = copy start
-  expect not cursor.up() and not cursor.left() and not cursor.right()
+  expect not cursor.up(rebuild) and not cursor.left() and not cursor.right()
   expect cursor == start
 }
 

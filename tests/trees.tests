@@ -6,6 +6,18 @@ pub data Tree { label: Text, children: List<Tree> = [] }
 
 pub fn children_of(node: Tree) -> List<Tree> { node.children }
 
+pub fn rebuild(node: Tree, take children: List<Tree>) -> Tree {
+  Tree { label: node.label, children }
+}
+
+pub data Locked { label: Text }
+
+// Refuses to change any node whose label starts with "locked".
+pub fn rebuild_unlocked(node: Tree, take children: List<Tree>) -> Tree {
+  if node.label.starts_with("locked") { fail Locked { label: node.label } }
+  rebuild(node, children)
+}
+
 // Reads a tree such as "a(b(c d) e)".
 pub fn tree(text: Str) -> Tree {
   var input = scan.new(text)

@@ -1,0 +1,63 @@
+import zipper { Zipper }
+import ./trees { Locked, Tree, children_of, cursor_at, rebuild, rebuild_unlocked, tree }
+
+test "a replacement shows in every ancestor" {
+  var cursor = cursor_at("a(b(c d e f) g)", [0, 1])
+  cursor.replace(tree("x(y)"))
+  expect cursor.focus == tree("x(y)") and cursor.path() == [0, 1]
+  expect cursor.tree(rebuild) == tree("a(b(c x(y) e f) g)")
+  expect cursor.up(rebuild) and cursor.focus == tree("b(c x(y) e f)")
+  expect cursor.up(rebuild) and cursor.focus == tree("a(b(c x(y) e f) g)")
+}
+
+test "the root can be replaced" {
+  var cursor = cursor_at("a(b)", [])
+  cursor.replace(tree("x"))
+  expect cursor.tree(rebuild) == tree("x") and not cursor.down(children_of)
+}
+
+test "an edit is kept when the cursor wanders into another branch" {
+  var cursor = cursor_at("a(b c(d(e)))", [0])
+  cursor.replace(tree("x"))
+  expect cursor.right() and cursor.down(children_of) and cursor.down(children_of)
+  expect cursor.tree(rebuild) == tree("a(x c(d(e)))")
+  cursor.to_root(rebuild)
+  expect cursor.depth() == 0 and cursor.focus == tree("a(x c(d(e)))")
+}
+
+test "an edit disturbs neither the original tree nor an earlier cursor" {
+  original = tree("a(b c)")
+  var cursor = Zipper.new(original)
+  expect cursor.down(children_of)
+  var earlier = copy cursor
+  cursor.replace(tree("x"))
+  expect earlier.right()
+  earlier.replace(tree("y"))
+  expect cursor.tree(rebuild) == tree("a(x c)") and earlier.tree(rebuild) == tree("a(b y)")
+  expect original == tree("a(b c)")
+}
+
+test "only the ancestors of edits are rebuilt, and each of them once" {
+  var cursor = cursor_at("a(b(c d e(f)) g)", [0, 0]), rebuilt = List<Text>()
+  for _ in 0..2 {
+    cursor.replace(tree("x"))
+    expect cursor.right()
+  }
+
+  expect cursor.down(children_of)
+  cursor.to_root((node, take children) => {
+    rebuilt.push(node.label)
+    rebuild(node, children)
+  })
+
+  expect rebuilt == ["b", "a"]
+}
+
+test "a rebuild that fails partway up leaves the cursor as it was" {
+  var cursor = cursor_at("locked(a(b))", [0, 0])
+  cursor.replace(tree("x"))
+  before = copy cursor
+  expect cursor.to_root(rebuild_unlocked) fails Locked { label: "locked" }
+  expect cursor.tree(rebuild_unlocked) fails Locked { label: "locked" }
+  expect cursor == before
+}
