@@ -31,6 +31,13 @@ type Level<T: Owned + Copy> { parent: T, left: List<T>, right: List<T> }
 Zipper is Equal
 Level is Equal
 
+// The failure of an edit that would leave a tree with two roots, or with none.
+pub data AtRoot {}
+
+AtRoot is Shown {
+  fn text(self) -> Text { "the root of a tree can't be removed or given a sibling" }
+}
+
 // Returns a cursor on the root of a tree.
 pub fn Zipper.new(take root: T) -> Zipper<T> { Zipper { focus: root, levels: [], stale: 0 } }
 
@@ -89,6 +96,44 @@ pub fn Zipper.right(edit self) -> Bool {
 pub fn Zipper.replace(edit self, take subtree: T) {
   @focus = subtree
   @stale = @levels.size
+}
+
+// Adds a sibling just before the focus, and stays where it is.
+pub fn Zipper.insert_left(edit self, take subtree: T) fails AtRoot {
+  edit level = @levels.last() else fail AtRoot {}
+  level.left.push(subtree)
+  @stale = @levels.size
+}
+
+// Adds a sibling just after the focus, and stays where it is.
+pub fn Zipper.insert_right(edit self, take subtree: T) fails AtRoot {
+  edit level = @levels.last() else fail AtRoot {}
+  level.right.push(subtree)
+  @stale = @levels.size
+}
+
+// Gives the focus a new first child, and stays on the focus.
+pub fn Zipper.prepend_child<T: Owned + Copy, E>(
+  edit self,
+  take subtree: T,
+  children_of: ChildrenOf<T>,
+  rebuild: Rebuild<T, E>,
+) fails E {
+  var children = children_of(@focus)
+  children.insert(0, subtree)
+  @replace(rebuild(@focus, children))
+}
+
+// Gives the focus a new last child, and stays on the focus.
+pub fn Zipper.append_child<T: Owned + Copy, E>(
+  edit self,
+  take subtree: T,
+  children_of: ChildrenOf<T>,
+  rebuild: Rebuild<T, E>,
+) fails E {
+  var children = children_of(@focus)
+  children.push(subtree)
+  @replace(rebuild(@focus, children))
 }
 
 // Moves to the ancestor at `depth`, or stays if that's the focus's own depth.

@@ -1,4 +1,4 @@
-import zipper { Zipper }
+import zipper { AtRoot, Zipper }
 import ./trees { Locked, Tree, children_of, cursor_at, rebuild, rebuild_unlocked, tree }
 
 test "a replacement shows in every ancestor" {
@@ -60,4 +60,36 @@ test "a rebuild that fails partway up leaves the cursor as it was" {
   expect cursor.to_root(rebuild_unlocked) fails Locked { label: "locked" }
   expect cursor.tree(rebuild_unlocked) fails Locked { label: "locked" }
   expect cursor == before
+}
+
+test "siblings are inserted right beside the focus" {
+  var cursor = cursor_at("a(b c d)", [1])
+  for label in ["p", "q"] { cursor.insert_left(tree(label)) }
+  for label in ["x", "y"] { cursor.insert_right(tree(label)) }
+  expect cursor.focus == tree("c") and cursor.path() == [3]
+  expect cursor.tree(rebuild) == tree("a(b p q c y x d)")
+}
+
+test "the root can't be given a sibling" {
+  start = cursor_at("a(b)", [])
+  var cursor = copy start
+  expect cursor.insert_left(tree("x")) fails AtRoot {}
+  expect cursor.insert_right(tree("x")) fails AtRoot {}
+  expect cursor == start
+}
+
+test "children are added at either end, even to a leaf" {
+  var cursor = cursor_at("a(b c)", [0])
+  cursor.append_child(tree("y"), children_of, rebuild)
+  cursor.prepend_child(tree("x"), children_of, rebuild)
+  cursor.append_child(tree("z"), children_of, rebuild)
+  expect cursor.focus == tree("b(x y z)") and cursor.tree(rebuild) == tree("a(b(x y z) c)")
+}
+
+test "a node that refuses a child stays as it was" {
+  start = cursor_at("a(locked)", [0])
+  var cursor = copy start
+  expect cursor.prepend_child(tree("x"), children_of, rebuild_unlocked) fails Locked { .. }
+  expect cursor.append_child(tree("x"), children_of, rebuild_unlocked) fails Locked { .. }
+  expect cursor == start
 }
