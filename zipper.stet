@@ -31,6 +31,11 @@ type Level<T: Owned + Copy> { parent: T, left: List<T>, right: List<T> }
 Zipper is Equal
 Level is Equal
 
+// Where the focus went after a removal, as seen from the subtree that was removed.
+pub type Landing = right | left | parent
+
+pub data Removal<T: Owned> { subtree: T, landing: Landing }
+
 // The failure of an edit that would leave a tree with two roots, or with none.
 pub data AtRoot {}
 
@@ -134,6 +139,24 @@ pub fn Zipper.append_child<T: Owned + Copy, E>(
   var children = children_of(@focus)
   children.push(subtree)
   @replace(rebuild(@focus, children))
+}
+
+// Takes the focus out of the tree and returns it. The cursor lands on the next sibling, or else on
+// the previous one, or else on the parent.
+pub fn Zipper.remove<T: Owned + Copy, E>(edit self, rebuild: Rebuild<T, E>) -> Removal<T>
+    fails AtRoot | E {
+  edit level = @levels.last() else fail AtRoot {}
+  (node, landing) = if level.right.pop() is some(sibling) {
+    (sibling, Landing.right)
+  } else if level.left.pop() is some(sibling) {
+    (sibling, Landing.left)
+  } else {
+    (rebuild(level.parent, []), Landing.parent)
+  }
+
+  if landing is :parent { _ = @levels.pop() }
+  @stale = @levels.size
+  Removal { subtree: replace(edit @focus, node), landing }
 }
 
 // Moves to the ancestor at `depth`, or stays if that's the focus's own depth.

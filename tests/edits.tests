@@ -1,4 +1,4 @@
-import zipper { AtRoot, Zipper }
+import zipper { AtRoot, Removal, Zipper }
 import ./trees { Locked, Tree, children_of, cursor_at, rebuild, rebuild_unlocked, tree }
 
 test "a replacement shows in every ancestor" {
@@ -91,5 +91,29 @@ test "a node that refuses a child stays as it was" {
   var cursor = copy start
   expect cursor.prepend_child(tree("x"), children_of, rebuild_unlocked) fails Locked { .. }
   expect cursor.append_child(tree("x"), children_of, rebuild_unlocked) fails Locked { .. }
+  expect cursor == start
+}
+
+test "a removal lands on the right, or else on the left, or else on the parent" {
+  var cursor = cursor_at("a(b(c d(e) f) g)", [0, 1])
+  expect cursor.remove(rebuild) == Removal { subtree: tree("d(e)"), landing: :right }
+  expect cursor.focus == tree("f") and cursor.tree(rebuild) == tree("a(b(c f) g)")
+  expect cursor.remove(rebuild) == Removal { subtree: tree("f"), landing: :left }
+  expect cursor.focus == tree("c") and cursor.tree(rebuild) == tree("a(b(c) g)")
+  expect cursor.remove(rebuild) == Removal { subtree: tree("c"), landing: :parent }
+  expect cursor.focus == tree("b") and cursor.tree(rebuild) == tree("a(b g)")
+}
+
+test "the root can't be removed" {
+  start = cursor_at("a(b)", [])
+  var cursor = copy start
+  expect cursor.remove(rebuild) fails AtRoot {}
+  expect cursor == start
+}
+
+test "an only child stays if its parent refuses to be empty" {
+  start = cursor_at("locked(a)", [0])
+  var cursor = copy start
+  expect cursor.remove(rebuild_unlocked) fails Locked { .. }
   expect cursor == start
 }
