@@ -159,6 +159,24 @@ pub fn Zipper.remove<T: Owned + Copy, E>(edit self, rebuild: Rebuild<T, E>) -> R
   Removal { subtree: replace(edit @focus, node), landing }
 }
 
+// Takes one step of a depth-first walk, in which a node comes before its children. Returns false
+// if the focus is the tree's last node.
+pub fn Zipper.next<T: Owned + Copy, E>(
+  edit self,
+  children_of: ChildrenOf<T>,
+  rebuild: Rebuild<T, E>,
+) -> Bool fails E {
+  @down(children_of) or @skip(rebuild)
+}
+
+// Steps over the focus and all that's below it, to where the walk carries on. Returns false if
+// nothing comes after them.
+pub fn Zipper.skip<T: Owned + Copy, E>(edit self, rebuild: Rebuild<T, E>) -> Bool fails E {
+  fork = @nearest_fork() else return false
+  @climb_to(fork + 1, rebuild)
+  @right()
+}
+
 // Moves to the ancestor at `depth`, or stays if that's the focus's own depth.
 fn Zipper.climb_to<T: Owned + Copy, E>(edit self, depth: Size, rebuild: Rebuild<T, E>) fails E {
   require depth <= @levels.size
@@ -182,6 +200,11 @@ fn Zipper.rebuilt_ancestor<T: Owned + Copy, E>(self, depth: Size, rebuild: Rebui
   var node: T = @stored_node(@stale)
   for level in reverse @levels[depth..@stale] { node = rebuild(level.parent, level.around(node)) }
   node
+}
+
+// The deepest level that has children left to walk.
+fn Zipper.nearest_fork(self) -> Size? {
+  @levels.find_last_where(level => not level.right.is_empty())
 }
 
 // The node at `depth` on the way to the focus, which is up to date unless its level is stale.

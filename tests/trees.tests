@@ -18,6 +18,9 @@ pub fn rebuild_unlocked(node: Tree, take children: List<Tree>) -> Tree {
   rebuild(node, children)
 }
 
+// The subtrees in the order that plain recursion visits them.
+pub fn preorder(node: Tree) -> List<Tree> { [node] + node.children.flat_map(preorder) }
+
 // Reads a tree such as "a(b(c d) e)".
 pub fn tree(text: Str) -> Tree {
   var input = scan.new(text)

@@ -1,0 +1,50 @@
+import zipper { Zipper }
+import ./trees { Locked, Tree, children_of, cursor_at, preorder, rebuild, rebuild_unlocked, tree }
+
+// Walks to the end, and returns the labels that it meets, starting with the focus's.
+fn finish_walk(edit cursor: Zipper<Tree>) -> Text {
+  var labels = copy cursor.focus.label
+  while cursor.next(children_of, rebuild) { labels.add(cursor.focus.label) }
+  labels
+}
+
+test "a walk visits a node before its children, and stays on the last one" {
+  var cursor = Zipper.new(tree("a(b(c(d)) e(f g))"))
+  expect finish_walk(edit cursor) == "abcdefg"
+  at_end = copy cursor
+  expect not cursor.next(children_of, rebuild) and not cursor.skip(rebuild)
+  expect cursor == at_end and cursor.focus == tree("g")
+}
+
+test "an unedited walk matches plain recursion, and rebuilds nothing" (root: Tree) {
+  var cursor = Zipper.new(root), visited: List<Tree> = [root]
+  while cursor.next(children_of, (_, take _) => panic("nothing was edited")) {
+    visited.push(cursor.focus)
+  }
+
+  expect visited == preorder(root) and cursor.tree(rebuild) == root
+}
+
+test "a skip passes over a subtree, and climbs as far as it has to" {
+  var cursor = cursor_at("a(b(c(d(e))) f(g))", [0, 0, 0])
+  expect cursor.skip(rebuild) and cursor.focus == tree("f(g)")
+  expect not cursor.skip(rebuild) and cursor.focus == tree("f(g)")
+}
+
+test "a paused walk takes edits, and visits only the new nodes that are ahead of it" {
+  var cursor = cursor_at("a(b(c) d)", [0])
+  var paused = copy cursor
+  cursor.replace(tree("p(q)"))
+  cursor.insert_left(tree("x"))
+  cursor.insert_right(tree("r(s)"))
+  expect finish_walk(edit cursor) == "pqrsd" and cursor.tree(rebuild) == tree("a(x p(q) r(s) d)")
+  expect finish_walk(edit paused) == "bcd"
+}
+
+test "a step whose rebuild fails partway up leaves the cursor as it was" {
+  var cursor = cursor_at("a(locked(b(c)) d)", [0, 0, 0])
+  cursor.replace(tree("x"))
+  before = copy cursor
+  expect cursor.next(children_of, rebuild_unlocked) fails Locked { .. }
+  expect cursor == before
+}
