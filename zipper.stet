@@ -177,29 +177,48 @@ pub fn Zipper.skip<T: Owned + Copy, E>(edit self, rebuild: Rebuild<T, E>) -> Boo
   @right()
 }
 
+// Removes the focus during a walk, and moves to the node that `skip` would have. If there's none,
+// the walk is over: this returns false, and the cursor lands as it does for `remove`.
+pub fn Zipper.remove_and_skip<T: Owned + Copy, E>(edit self, rebuild: Rebuild<T, E>) -> Bool
+    fails AtRoot | E {
+  if @nearest_fork() is some(fork) and fork < @levels.size - 1 {
+    // A `remove` and then a `skip` would be left half done if the skip's rebuild failed.
+    last = @levels.size - 1
+    parent = rebuild(@levels[last].parent, @levels[last].left)
+    @replace_ancestor(fork + 1, enclose(@levels[fork + 1..last], parent, rebuild))
+    return @right()
+  }
+
+  @remove(rebuild).landing is :right
+}
+
 // Moves to the ancestor at `depth`, or stays if that's the focus's own depth.
 fn Zipper.climb_to<T: Owned + Copy, E>(edit self, depth: Size, rebuild: Rebuild<T, E>) fails E {
   require depth <= @levels.size
 
   if depth < @stale {
-    @focus = @rebuilt_ancestor(depth, rebuild)
-    @stale = depth
-    @levels.truncate(depth)
+    @replace_ancestor(depth, @rebuilt_ancestor(depth, rebuild))
   } else if depth < @levels.size {
     @levels.truncate(depth + 1)
     @focus = @levels.remove(depth).parent
   }
 }
 
-// Returns the stale ancestor at `depth` with the edits below it. This only reads the cursor, so
-// that a `rebuild` that fails partway up can't leave it half moved.
+// Puts a subtree in the place of the ancestor at `depth`, and moves to it.
+fn Zipper.replace_ancestor(edit self, depth: Size, take subtree: T) {
+  require depth < @levels.size
+
+  @focus = subtree
+  @stale = depth
+  @levels.truncate(depth)
+}
+
+// Returns the stale ancestor at `depth` with the edits below it.
 fn Zipper.rebuilt_ancestor<T: Owned + Copy, E>(self, depth: Size, rebuild: Rebuild<T, E>) -> T
     fails E {
   require depth < @stale
 
-  var node: T = @stored_node(@stale)
-  for level in reverse @levels[depth..@stale] { node = rebuild(level.parent, level.around(node)) }
-  node
+  enclose(@levels[depth..@stale], @stored_node(@stale), rebuild)
 }
 
 // The deepest level that has children left to walk.
@@ -218,4 +237,12 @@ fn Level.around(self, take child: T) -> List<T> {
   children.push(child)
   children.append(@right.reversed())
   children
+}
+
+// Rebuilds each level's parent around a subtree, innermost first, and returns the outermost. This
+// only reads the levels, so that a `rebuild` that fails partway up can't leave a cursor half moved.
+fn enclose<T: Owned + Copy, E>(levels: [Level<T>], take subtree: T, rebuild: Rebuild<T, E>) -> T
+    fails E {
+  for level in reverse levels { subtree = rebuild(level.parent, level.around(subtree)) }
+  subtree
 }

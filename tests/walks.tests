@@ -1,4 +1,4 @@
-import zipper { Zipper }
+import zipper { AtRoot, Zipper }
 import ./trees { Locked, Tree, children_of, cursor_at, preorder, rebuild, rebuild_unlocked, tree }
 
 // Walks to the end, and returns the labels that it meets, starting with the focus's.
@@ -47,4 +47,32 @@ test "a step whose rebuild fails partway up leaves the cursor as it was" {
   before = copy cursor
   expect cursor.next(children_of, rebuild_unlocked) fails Locked { .. }
   expect cursor == before
+}
+
+test "a walk that removes subtrees visits every other node once" {
+  var cursor = Zipper.new(tree("a(x(y) b(c x) d(e(x)) f(g x))")), visited = "", has_more = true
+  while has_more {
+    visited.add(cursor.focus.label)
+    has_more = if cursor.focus.label == "x" {
+      cursor.remove_and_skip(rebuild)
+    } else {
+      cursor.next(children_of, rebuild)
+    }
+  }
+
+  expect visited == "axbcxdexfgx" and cursor.focus == tree("g")
+  expect cursor.tree(rebuild) == tree("a(b(c) d(e) f(g))")
+}
+
+test "a walk can't remove the root" {
+  var cursor = cursor_at("a(b)", [])
+  expect cursor.remove_and_skip(rebuild) fails AtRoot {}
+  expect cursor == cursor_at("a(b)", [])
+}
+
+test "a walk's removal doesn't happen if the step after it fails" {
+  start = cursor_at("a(locked(b(c d)) e)", [0, 0, 1])
+  var cursor = copy start
+  expect cursor.remove_and_skip(rebuild_unlocked) fails Locked { .. }
+  expect cursor == start
 }
