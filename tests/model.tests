@@ -1,0 +1,234 @@
+// Compares the cursor with a model that is just a whole tree and a path, and edits by recursion.
+import zipper { AtRoot, Landing, Zipper }
+import ./trees { Locked, Tree, children_of, rebuild, tree }
+
+type Index = Int where -1 <= it <= 3
+
+type Step =
+  | down(Index)
+  | up
+  | to_root
+  | left
+  | right
+  | next
+  | skip
+  | replace
+  | insert_left
+  | insert_right
+  | prepend_child
+  | append_child
+  | remove
+  | remove_and_skip
+
+type Answer = done | moved(Bool) | removed(Tree, Landing) | at_root
+
+data Model { root: Tree, path: List<Int> }
+
+fn node_at(node: Tree, path: [Int]) -> Tree {
+  [index, ..] = path else return node
+  node_at(node.children[index], path[1..])
+}
+
+fn change_at(edit node: Tree, path: [Int], change: fn(edit Tree)) {
+  [index, ..] = path else return change(edit node)
+  change_at(edit node.children[index], path[1..], change)
+}
+
+// Every node's path, in the order of plain recursion.
+fn paths_in(node: Tree) -> List<List<Int>> {
+  var paths: List<List<Int>> = [[]]
+  for index, child in node.children {
+    for path in paths_in(child) { paths.push([index] + path) }
+  }
+
+  paths
+}
+
+fn is_within(path: [Int], top: [Int]) -> Bool { path.first_items(top.size) == top }
+
+fn Model.go_to(edit self, path: [Int]) -> Bool {
+  if not paths_in(@root).any(known => known == path) { return false }
+  @path = path
+  true
+}
+
+fn Model.go_to_first(edit self, matches: fn([Int]) -> Bool) -> Bool {
+  paths = paths_in(@root)
+  path = paths.first_where(path => matches(path)) else return false
+  @go_to(path)
+}
+
+fn Model.apply(edit self, step: Step, subtree: Tree) -> Answer {
+  here = copy @path
+  match step {
+    :down(index) => return :moved(@go_to(here + [index]))
+    :next => return :moved(@go_to_first(path => path > here))
+    :skip => return :moved(@go_to_first(path => path > here and not is_within(path, here)))
+    :to_root => @path = []
+    :replace => change_at(edit @root, here, node => node = subtree)
+    :prepend_child => change_at(edit @root, here, node => node.children.insert(0, subtree))
+    :append_child => change_at(edit @root, here, node => node.children.push(subtree))
+    :up | :left | :right if here.is_empty() => return :moved(false)
+    _ if here.is_empty() => return :at_root
+    else => return @apply_below_root(step, subtree, here[..here.size - 1], here[here.size - 1])
+  }
+
+  :done
+}
+
+fn Model.apply_below_root(
+  edit self,
+  step: Step,
+  subtree: Tree,
+  parent: [Int],
+  index: Int,
+) -> Answer {
+  match step {
+    :up => :moved(@go_to(parent))
+    :left => :moved(@go_to(parent + [index - 1]))
+    :right => :moved(@go_to(parent + [index + 1]))
+    :insert_left => {
+      change_at(edit @root, parent, node => node.children.insert(index, subtree))
+      @path = parent + [index + 1]
+      :done
+    }
+    :insert_right => {
+      change_at(edit @root, parent, node => node.children.insert(index + 1, subtree))
+      :done
+    }
+    :remove => @remove(parent, index)
+    :remove_and_skip => {
+      _ = @remove(parent, index)
+      :moved(@go_to_first(path => path >= parent + [index]))
+    }
+    else => panic("`apply` takes the steps that don't need a parent")
+  }
+}
+
+fn Model.remove(edit self, parent: [Int], index: Int) -> Answer {
+  removed = node_at(@root, @path)
+  change_at(edit @root, parent, node => _ = node.children.remove(index))
+  if @go_to(parent + [index]) { return :removed(removed, :right) }
+  if @go_to(parent + [index - 1]) { return :removed(removed, :left) }
+  @path = parent
+  :removed(removed, :parent)
+}
+
+fn apply(
+  edit cursor: Zipper<Tree>,
+  step: Step,
+  subtree: Tree,
+  remake: fn(Tree, take List<Tree>) -> Tree fails Locked,
+) -> Answer {
+  {
+    match step {
+      :down(index) => return :moved(cursor.down(children_of, index))
+      :up => return :moved(cursor.up(remake))
+      :left => return :moved(cursor.left())
+      :right => return :moved(cursor.right())
+      :next => return :moved(cursor.next(children_of, remake))
+      :skip => return :moved(cursor.skip(remake))
+      :remove_and_skip => return :moved(cursor.remove_and_skip(remake))
+      :remove => {
+        removal = cursor.remove(remake)
+        return :removed(removal.subtree, removal.landing)
+      }
+      :to_root => cursor.to_root(remake)
+      :replace => cursor.replace(subtree)
+      :insert_left => cursor.insert_left(subtree)
+      :insert_right => cursor.insert_right(subtree)
+      :prepend_child => cursor.prepend_child(subtree, children_of, remake)
+      :append_child => cursor.append_child(subtree, children_of, remake)
+    }
+  } catch AtRoot {} {
+    return :at_root
+  }
+
+  :done
+}
+
+fn expect_same(cursor: Zipper<Tree>, model: Model) {
+  expect cursor.tree(rebuild) == model.root
+  expect cursor.path() == model.path and cursor.depth() == model.path.size
+  expect cursor.focus == node_at(model.root, model.path)
+}
+
+// Takes a step with both. The cursor first tries it with a `rebuild` that fails on its first call,
+// then with one that fails on its second, and so on until the step goes through.
+fn take_step(edit cursor: Zipper<Tree>, edit model: Model, step: Step, subtree: Tree) {
+  before = copy cursor
+  var allowed = 0
+  loop {
+    var calls = 0
+    answer = apply(edit cursor, step, subtree, (node, take children) => {
+      calls += 1
+      if calls > allowed { fail Locked { label: node.label } }
+      rebuild(node, children)
+    }) catch _ {
+      expect cursor == before
+      allowed += 1
+      continue
+    }
+
+    expect answer == model.apply(step, subtree)
+    if answer is :at_root or (answer is :moved(false) and step is not :remove_and_skip) {
+      expect cursor == before
+    }
+
+    return expect_same(cursor, model)
+  }
+}
+
+// Runs the steps from the node at `start`. Each new subtree has its own labels.
+fn compare(root: Tree, start: [Int], steps: [Step]) {
+  var cursor = Zipper.new(root), model = Model { root, path: start }
+  for index in start { expect cursor.down(children_of, index) }
+
+  var history = List<(Zipper<Tree>, Model)>()
+  for number, step in steps {
+    history.push((cursor, model))
+    subtree = Tree { label: "new {number}", children: [Tree { label: "below {number}" }] }
+    take_step(edit cursor, edit model, step, subtree)
+  }
+
+  for (earlier, earlier_model) in history { expect_same(earlier, earlier_model) }
+}
+
+const sample = "a(b(c(d(e)) f(g h i)) j k(l(m n)))"
+
+test "any steps from any node agree with the model" (root: Tree, pick: u8, steps: List<Step>) {
+  // Generated trees are often tiny, so each run also tries one that has depth.
+  for start in [root, tree(sample)] {
+    paths = paths_in(start)
+    compare(start, paths[Int(pick) % paths.size], steps)
+  }
+}
+
+test "every three steps from every node of a small tree agree with the model" {
+  steps: List<Step> = [
+    :down(0),
+    :down(1),
+    :up,
+    :to_root,
+    :left,
+    :right,
+    :next,
+    :skip,
+    :replace,
+    :insert_left,
+    :insert_right,
+    :prepend_child,
+    :append_child,
+    :remove,
+    :remove_and_skip,
+  ]
+
+  root = tree("a(b(c(d) e(f g)) h)")
+  for start in paths_in(root) {
+    for first in steps {
+      for second in steps {
+        for third in steps { compare(root, start, [first, second, third]) }
+      }
+    }
+  }
+}
