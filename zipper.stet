@@ -59,6 +59,10 @@ pub fn Zipper.tree<T: Owned + Copy, E>(self, rebuild: Rebuild<T, E>) -> T fails 
 
 // Moves to the first child, or to the one at `index`. Returns false if there's no such child.
 pub fn Zipper.down(edit self, children_of: ChildrenOf<T>, index: Int = 0) -> Bool {
+  claim result == (0 <= index < children_of(old @focus).size)
+  claim if result { identical(@focus, children_of(old @focus)[index]) }
+  claim if not result { identical(self, old self) }
+
   var left = children_of(@focus)
   if index < 0 or index >= left.size { return false }
 
@@ -71,6 +75,9 @@ pub fn Zipper.down(edit self, children_of: ChildrenOf<T>, index: Int = 0) -> Boo
 
 // Moves to the parent. Returns false at the root.
 pub fn Zipper.up<T: Owned + Copy, E>(edit self, rebuild: Rebuild<T, E>) -> Bool fails E {
+  claim if succeeds { result == (old @depth() > 0) }
+  claim if fails or not result { identical(self, old self) }
+
   if @levels.is_empty() { return false }
   @climb_to(@levels.size - 1, rebuild)
   true
@@ -78,11 +85,16 @@ pub fn Zipper.up<T: Owned + Copy, E>(edit self, rebuild: Rebuild<T, E>) -> Bool 
 
 // Moves to the root, if the cursor isn't there already.
 pub fn Zipper.to_root<T: Owned + Copy, E>(edit self, rebuild: Rebuild<T, E>) fails E {
+  claim if succeeds { @depth() == 0 } else { identical(self, old self) }
+
   @climb_to(0, rebuild)
 }
 
 // Moves to the previous sibling. Returns false if there isn't one.
 pub fn Zipper.left(edit self) -> Bool {
+  claim result == (old @depth() > 0 and (old self).path()[old @depth() - 1] > 0)
+  claim if not result { identical(self, old self) }
+
   edit level = @levels.last() else return false
   sibling = level.left.pop() else return false
   level.right.push(replace(edit @focus, sibling))
@@ -91,6 +103,9 @@ pub fn Zipper.left(edit self) -> Bool {
 
 // Moves to the next sibling. Returns false if there isn't one.
 pub fn Zipper.right(edit self) -> Bool {
+  claim result == ((old @levels).last() is some(last) and not last.right.is_empty())
+  claim if not result { identical(self, old self) }
+
   edit level = @levels.last() else return false
   sibling = level.right.pop() else return false
   level.left.push(replace(edit @focus, sibling))
@@ -105,6 +120,9 @@ pub fn Zipper.replace(edit self, take subtree: T) {
 
 // Adds a sibling just before the focus, and stays where it is.
 pub fn Zipper.insert_left(edit self, take subtree: T) fails AtRoot {
+  claim fails == (old @depth() == 0)
+  claim if fails { identical(self, old self) }
+
   edit level = @levels.last() else fail AtRoot {}
   level.left.push(subtree)
   @stale = @levels.size
@@ -112,6 +130,9 @@ pub fn Zipper.insert_left(edit self, take subtree: T) fails AtRoot {
 
 // Adds a sibling just after the focus, and stays where it is.
 pub fn Zipper.insert_right(edit self, take subtree: T) fails AtRoot {
+  claim fails == (old @depth() == 0)
+  claim if fails { identical(self, old self) }
+
   edit level = @levels.last() else fail AtRoot {}
   level.right.push(subtree)
   @stale = @levels.size
@@ -124,6 +145,12 @@ pub fn Zipper.prepend_child<T: Owned + Copy, E>(
   children_of: ChildrenOf<T>,
   rebuild: Rebuild<T, E>,
 ) fails E {
+  claim if succeeds {
+    identical(@focus, rebuild(old @focus, [old subtree] + children_of(old @focus)))
+  }
+
+  claim if fails { identical(self, old self) }
+
   var children = children_of(@focus)
   children.insert(0, subtree)
   @replace(rebuild(@focus, children))
@@ -136,6 +163,12 @@ pub fn Zipper.append_child<T: Owned + Copy, E>(
   children_of: ChildrenOf<T>,
   rebuild: Rebuild<T, E>,
 ) fails E {
+  claim if succeeds {
+    identical(@focus, rebuild(old @focus, children_of(old @focus) + [old subtree]))
+  }
+
+  claim if fails { identical(self, old self) }
+
   var children = children_of(@focus)
   children.push(subtree)
   @replace(rebuild(@focus, children))
@@ -145,6 +178,9 @@ pub fn Zipper.append_child<T: Owned + Copy, E>(
 // the previous one, or else on the parent.
 pub fn Zipper.remove<T: Owned + Copy, E>(edit self, rebuild: Rebuild<T, E>) -> Removal<T>
     fails AtRoot | E {
+  claim if succeeds { old @depth() > 0 and identical(result.subtree, old @focus) }
+  claim if fails { identical(self, old self) }
+
   edit level = @levels.last() else fail AtRoot {}
   (node, landing) = if level.right.pop() is some(sibling) {
     (sibling, Landing.right)
@@ -166,12 +202,16 @@ pub fn Zipper.next<T: Owned + Copy, E>(
   children_of: ChildrenOf<T>,
   rebuild: Rebuild<T, E>,
 ) -> Bool fails E {
+  claim if fails or not result { identical(self, old self) }
+
   @down(children_of) or @skip(rebuild)
 }
 
 // Steps over the focus and all that's below it, to where the walk carries on. Returns false if
 // nothing comes after them.
 pub fn Zipper.skip<T: Owned + Copy, E>(edit self, rebuild: Rebuild<T, E>) -> Bool fails E {
+  claim if fails or not result { identical(self, old self) }
+
   fork = @nearest_fork() else return false
   @climb_to(fork + 1, rebuild)
   @right()
@@ -181,6 +221,8 @@ pub fn Zipper.skip<T: Owned + Copy, E>(edit self, rebuild: Rebuild<T, E>) -> Boo
 // the walk is over: this returns false, and the cursor lands as it does for `remove`.
 pub fn Zipper.remove_and_skip<T: Owned + Copy, E>(edit self, rebuild: Rebuild<T, E>) -> Bool
     fails AtRoot | E {
+  claim if fails { identical(self, old self) }
+
   if @nearest_fork() is some(fork) and fork < @levels.size - 1 {
     // A `remove` and then a `skip` would be left half done if the skip's rebuild failed.
     last = @levels.size - 1

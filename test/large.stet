@@ -25,6 +25,8 @@ fn deep() -> Node {
 }
 
 fn balanced(start: Int, end: Int) -> Node {
+  decreases end - start
+
   middle = (start + 1 + end) / 2
   var children = List<Node>()
   if start + 1 < middle { children.push(balanced(start + 1, middle)) }
