@@ -49,3 +49,20 @@ pub fn make_edit(edit cursor: Zipper<Tree>, change: Edit, subtree: Tree) {
     :remove_and_skip => _ = cursor.remove_and_skip(rebuild)
   }
 }
+
+// The subtrees in the order that plain recursion visits them.
+spec fn preorder(node: Tree) -> [Tree] { [node] + node.children.flat_map(child => preorder(child)) }
+
+// A walk from the root visits each node once, in the order that plain recursion would.
+pub fn walk(root: Tree) -> List<Tree> {
+  claim succeeds and result == preorder(root)
+
+  var cursor = Zipper.new(root), visited = List<Tree>()
+  loop {
+    invariant visited + preorder(cursor.focus) + cursor.ahead().flat_map(child => preorder(child))
+      == preorder(root)
+
+    visited.push(cursor.focus)
+    if not cursor.next(children_of, rebuild) { return visited }
+  }
+}

@@ -203,6 +203,12 @@ pub fn Zipper.next<T: Owned + Copy, E>(
   rebuild: Rebuild<T, E>,
 ) -> Bool fails E {
   claim if fails or not result { identical(self, old self) }
+  claim if succeeds {
+    identical(
+      if result { [@focus] + @ahead() } else { [] },
+      children_of(old @focus) + (old self).ahead(),
+    )
+  }
 
   @down(children_of) or @skip(rebuild)
 }
@@ -211,6 +217,9 @@ pub fn Zipper.next<T: Owned + Copy, E>(
 // nothing comes after them.
 pub fn Zipper.skip<T: Owned + Copy, E>(edit self, rebuild: Rebuild<T, E>) -> Bool fails E {
   claim if fails or not result { identical(self, old self) }
+  claim if succeeds {
+    identical(if result { [@focus] + @ahead() } else { [] }, (old self).ahead())
+  }
 
   fork = @nearest_fork() else return false
   @climb_to(fork + 1, rebuild)
@@ -222,8 +231,13 @@ pub fn Zipper.skip<T: Owned + Copy, E>(edit self, rebuild: Rebuild<T, E>) -> Boo
 pub fn Zipper.remove_and_skip<T: Owned + Copy, E>(edit self, rebuild: Rebuild<T, E>) -> Bool
     fails AtRoot | E {
   claim if fails { identical(self, old self) }
+  claim if succeeds {
+    identical(if result { [@focus] + @ahead() } else { [] }, (old self).ahead())
+  }
 
   if @nearest_fork() is some(fork) and fork < @levels.size - 1 {
+    proof finished_levels_add_nothing(@levels, fork + 1)
+
     // A `remove` and then a `skip` would be left half done if the skip's rebuild failed.
     last = @levels.size - 1
     parent = rebuild(@levels[last].parent, @levels[last].left)
@@ -231,6 +245,7 @@ pub fn Zipper.remove_and_skip<T: Owned + Copy, E>(edit self, rebuild: Rebuild<T,
     return @right()
   }
 
+  proof if @nearest_fork() is none { finished_levels_add_nothing(@levels, 0) }
   @remove(rebuild).landing is :right
 }
 
@@ -287,4 +302,21 @@ fn enclose<T: Owned + Copy, E>(levels: [Level<T>], take subtree: T, rebuild: Reb
     fails E {
   for level in reverse levels { subtree = rebuild(level.parent, level.around(subtree)) }
   subtree
+}
+
+// The claims above are written in terms of these definitions, which are never compiled.
+
+// The subtrees that a walk has yet to visit once it's done with the focus, in order.
+pub spec fn Zipper.ahead(self) -> [T] { right_of(@levels) }
+
+spec fn right_of<T: Owned + Copy>(levels: [Level<T>]) -> [T] {
+  last = levels.last() else return []
+  last.right.reversed() + right_of(levels[..levels.size - 1])
+}
+
+proof fn finished_levels_add_nothing<T: Owned + Copy>(levels: [Level<T>], depth: Int) {
+  require 0 <= depth <= levels.size
+  require every index in depth..levels.size { levels[index].right.is_empty() }
+
+  claim identical(right_of(levels), right_of(levels[..depth]))
 }
