@@ -50,6 +50,21 @@ pub fn make_edit(edit cursor: Zipper<Tree>, change: Edit, subtree: Tree) {
   }
 }
 
+// Whatever moves are made, possible or not, going back to the root gives the original tree.
+pub fn wander(root: Tree, moves: [Move]) -> Tree {
+  claim succeeds and result == root
+
+  var cursor = Zipper.new(root)
+  for move in moves {
+    invariant cursor.holds_unedited(root)
+
+    make_move(edit cursor, move)
+  }
+
+  cursor.to_root(rebuild)
+  cursor.focus
+}
+
 // The subtrees in the order that plain recursion visits them.
 spec fn preorder(node: Tree) -> [Tree] { [node] + node.children.flat_map(child => preorder(child)) }
 

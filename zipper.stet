@@ -306,6 +306,11 @@ fn enclose<T: Owned + Copy, E>(levels: [Level<T>], take subtree: T, rebuild: Reb
 
 // The claims above are written in terms of these definitions, which are never compiled.
 
+// Whether the cursor still holds this tree at its root, with no edits to add to it.
+pub spec fn Zipper.holds_unedited(self, root: T) -> Bool {
+  @stale == 0 and identical(@stored_node(0), root)
+}
+
 // The subtrees that a walk has yet to visit once it's done with the focus, in order.
 pub spec fn Zipper.ahead(self) -> [T] { right_of(@levels) }
 
