@@ -71,9 +71,11 @@ spec fn preorder(node: Tree) -> [Tree] { [node] + node.children.flat_map(child =
 // A walk from the root visits each node once, in the order that plain recursion would.
 pub fn walk(root: Tree) -> List<Tree> {
   claim succeeds and result == preorder(root)
+  claim terminates
 
   var cursor = Zipper.new(root), visited = List<Tree>()
   loop {
+    decreases preorder(root).size - visited.size
     invariant visited + preorder(cursor.focus) + cursor.ahead().flat_map(child => preorder(child))
       == preorder(root)
 

@@ -1,9 +1,11 @@
 // A cursor for navigating, editing and walking any tree, which leaves the original untouched.
 //
-// The cursor can't see inside your nodes, so the calls that need to take a ChildrenOf or a Rebuild.
+// The cursor can't see inside your nodes, so you pass a ChildrenOf or a Rebuild where it needs one.
 // An edit's ancestors are only rebuilt when the cursor climbs to them, or is asked for the tree.
 
 pub module
+
+must only panic explicitly
 
 // Lists a node's children from left to right.
 pub type ChildrenOf<T> = fn(T) -> List<T>
@@ -280,11 +282,15 @@ fn Zipper.rebuilt_ancestor<T: Owned + Copy, E>(self, depth: Size, rebuild: Rebui
 
 // The deepest level that has children left to walk.
 fn Zipper.nearest_fork(self) -> Size? {
+  claim if result is some(fork) { fork < @levels.size }
+
   @levels.find_last_where(level => not level.right.is_empty())
 }
 
 // The node at `depth` on the way to the focus, which is up to date unless its level is stale.
 fn Zipper.stored_node(self, depth: Size) -> read T {
+  require depth <= @levels.size
+
   if depth == @levels.size { @focus } else { @levels[depth].parent }
 }
 
