@@ -247,7 +247,6 @@ pub fn Zipper.remove_and_skip<T: Owned + Copy, E>(edit self, rebuild: Rebuild<T,
     return @right()
   }
 
-  proof if @nearest_fork() is none { finished_levels_add_nothing(@levels, 0) }
   @remove(rebuild).landing is :right
 }
 
