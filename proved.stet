@@ -68,18 +68,32 @@ pub fn wander(root: Tree, moves: [Move]) -> Tree {
 // The subtrees in the order that plain recursion visits them.
 spec fn preorder(node: Tree) -> [Tree] { [node] + node.children.flat_map(child => preorder(child)) }
 
+// The focus and all that comes after it.
+spec fn unvisited(cursor: Zipper<Tree>) -> [Tree] {
+  preorder(cursor.focus) + cursor.ahead().flat_map(child => preorder(child))
+}
+
+// A walk that resumes, whatever was edited while it was paused, misses nothing that's ahead of it.
+pub fn resume(paused: Zipper<Tree>) -> List<Tree> {
+  claim if succeeds { result == unvisited(paused) }
+  claim if paused.is_unedited() { succeeds }
+  claim terminates
+
+  var cursor = copy paused, visited = List<Tree>()
+  loop {
+    decreases unvisited(paused).size - visited.size
+    invariant visited + unvisited(cursor) == unvisited(paused)
+    invariant if paused.is_unedited() { cursor.is_unedited() }
+
+    visited.push(cursor.focus)
+    if not cursor.next(children_of, rebuild) { return visited }
+  }
+}
+
 // A walk from the root visits each node once, in the order that plain recursion would.
 pub fn walk(root: Tree) -> List<Tree> {
   claim succeeds and result == preorder(root)
   claim terminates
 
-  var cursor = Zipper.new(root), visited = List<Tree>()
-  loop {
-    decreases preorder(root).size - visited.size
-    invariant visited + preorder(cursor.focus) + cursor.ahead().flat_map(child => preorder(child))
-      == preorder(root)
-
-    visited.push(cursor.focus)
-    if not cursor.next(children_of, rebuild) { return visited }
-  }
+  resume(Zipper.new(root))
 }

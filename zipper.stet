@@ -116,6 +116,8 @@ pub fn Zipper.right(edit self) -> Bool {
 
 // Puts another subtree in the place of the focus, and stays on it.
 pub fn Zipper.replace(edit self, take subtree: T) {
+  claim identical(@focus, subtree) and identical(@ahead(), (old self).ahead())
+
   @focus = subtree
   @stale = @levels.size
 }
@@ -124,6 +126,7 @@ pub fn Zipper.replace(edit self, take subtree: T) {
 pub fn Zipper.insert_left(edit self, take subtree: T) fails AtRoot {
   claim fails == (old @depth() == 0)
   claim if fails { identical(self, old self) }
+  claim identical(@focus, old @focus) and identical(@ahead(), (old self).ahead())
 
   edit level = @levels.last() else fail AtRoot {}
   level.left.push(subtree)
@@ -134,6 +137,9 @@ pub fn Zipper.insert_left(edit self, take subtree: T) fails AtRoot {
 pub fn Zipper.insert_right(edit self, take subtree: T) fails AtRoot {
   claim fails == (old @depth() == 0)
   claim if fails { identical(self, old self) }
+  claim if succeeds {
+    identical(@focus, old @focus) and identical(@ahead(), [subtree] + (old self).ahead())
+  }
 
   edit level = @levels.last() else fail AtRoot {}
   level.right.push(subtree)
@@ -152,6 +158,7 @@ pub fn Zipper.prepend_child<T: Owned + Copy, E>(
   }
 
   claim if fails { identical(self, old self) }
+  claim identical(@ahead(), (old self).ahead())
 
   var children = children_of(@focus)
   children.insert(0, subtree)
@@ -170,6 +177,7 @@ pub fn Zipper.append_child<T: Owned + Copy, E>(
   }
 
   claim if fails { identical(self, old self) }
+  claim identical(@ahead(), (old self).ahead())
 
   var children = children_of(@focus)
   children.push(subtree)
@@ -182,6 +190,12 @@ pub fn Zipper.remove<T: Owned + Copy, E>(edit self, rebuild: Rebuild<T, E>) -> R
     fails AtRoot | E {
   claim if succeeds { old @depth() > 0 and identical(result.subtree, old @focus) }
   claim if fails { identical(self, old self) }
+  claim if succeeds {
+    identical(
+      if result.landing is :right { [@focus] + @ahead() } else { @ahead() },
+      (old self).ahead(),
+    )
+  }
 
   edit level = @levels.last() else fail AtRoot {}
   (node, landing) = if level.right.pop() is some(sibling) {
@@ -310,6 +324,9 @@ fn enclose<T: Owned + Copy, E>(levels: [Level<T>], take subtree: T, rebuild: Reb
 }
 
 // The claims above are written in terms of these definitions, which are never compiled.
+
+// Whether no ancestor of the focus is waiting to be rebuilt.
+internal spec fn Zipper.is_unedited(self) -> Bool { @stale == 0 }
 
 // Whether the cursor still holds this tree at its root, with no edits to add to it.
 pub spec fn Zipper.holds_unedited(self, root: T) -> Bool {
