@@ -46,10 +46,18 @@ AtRoot is Shown {
 }
 
 // Returns a cursor on the root of a tree.
-pub fn Zipper.new(take root: T) -> Zipper<T> { Zipper { focus: root, levels: [], stale: 0 } }
+pub fn Zipper.new(take root: T) -> Zipper<T> {
+  claim identical(result.focus, root) and result.path().is_empty()
+
+  Zipper { focus: root, levels: [], stale: 0 }
+}
 
 // The number of ancestors that the focus has, which is 0 at the root.
-pub fn Zipper.depth(self) -> Size { @levels.size }
+pub fn Zipper.depth(self) -> Size {
+  claim result == @path().size
+
+  @levels.size
+}
 
 // The index of the child to take at each step from the root to the focus.
 pub fn Zipper.path(self) -> List<Int> { @levels.map(level => level.left.size) }
@@ -63,6 +71,7 @@ pub fn Zipper.tree<T: Owned + Copy, E>(self, rebuild: Rebuild<T, E>) -> T fails 
 pub fn Zipper.down(edit self, children_of: ChildrenOf<T>, index: Int = 0) -> Bool {
   claim result == (0 <= index < children_of(old @focus).size)
   claim if result { identical(@focus, children_of(old @focus)[index]) }
+  claim if result { @path() == old @path() + [index] }
   claim if not result { identical(self, old self) }
 
   var left = children_of(@focus)
@@ -77,7 +86,10 @@ pub fn Zipper.down(edit self, children_of: ChildrenOf<T>, index: Int = 0) -> Boo
 
 // Moves to the parent. Returns false at the root.
 pub fn Zipper.up<T: Owned + Copy, E>(edit self, rebuild: Rebuild<T, E>) -> Bool fails E {
-  claim if succeeds { result == (old @depth() > 0) }
+  claim if succeeds {
+    result == (old @depth() > 0) and @path() == parent_path(old @path())
+  }
+
   claim if fails or not result { identical(self, old self) }
 
   if @levels.is_empty() { return false }
@@ -95,6 +107,7 @@ pub fn Zipper.to_root<T: Owned + Copy, E>(edit self, rebuild: Rebuild<T, E>) fai
 // Moves to the previous sibling. Returns false if there isn't one.
 pub fn Zipper.left(edit self) -> Bool {
   claim result == (old @depth() > 0 and (old self).path()[old @depth() - 1] > 0)
+  claim if result { @path() == sibling_path(old @path(), -1) }
   claim if not result { identical(self, old self) }
 
   edit level = @levels.last() else return false
@@ -106,6 +119,7 @@ pub fn Zipper.left(edit self) -> Bool {
 // Moves to the next sibling. Returns false if there isn't one.
 pub fn Zipper.right(edit self) -> Bool {
   claim result == ((old @levels).last() is some(last) and not last.right.is_empty())
+  claim if result { @path() == sibling_path(old @path(), 1) }
   claim if not result { identical(self, old self) }
 
   edit level = @levels.last() else return false
@@ -117,6 +131,7 @@ pub fn Zipper.right(edit self) -> Bool {
 // Puts another subtree in the place of the focus, and stays on it.
 pub fn Zipper.replace(edit self, take subtree: T) {
   claim identical(@focus, subtree) and identical(@ahead(), (old self).ahead())
+  claim @path() == old @path()
 
   @focus = subtree
   @stale = @levels.size
@@ -127,6 +142,7 @@ pub fn Zipper.insert_left(edit self, take subtree: T) fails AtRoot {
   claim fails == (old @depth() == 0)
   claim if fails { identical(self, old self) }
   claim identical(@focus, old @focus) and identical(@ahead(), (old self).ahead())
+  claim @path() == sibling_path(old @path(), 1)
 
   edit level = @levels.last() else fail AtRoot {}
   level.left.push(subtree)
@@ -140,6 +156,8 @@ pub fn Zipper.insert_right(edit self, take subtree: T) fails AtRoot {
   claim if succeeds {
     identical(@focus, old @focus) and identical(@ahead(), [subtree] + (old self).ahead())
   }
+
+  claim @path() == old @path()
 
   edit level = @levels.last() else fail AtRoot {}
   level.right.push(subtree)
@@ -158,7 +176,7 @@ pub fn Zipper.prepend_child<T: Owned + Copy, E>(
   }
 
   claim if fails { identical(self, old self) }
-  claim identical(@ahead(), (old self).ahead())
+  claim identical(@ahead(), (old self).ahead()) and @path() == old @path()
 
   var children = children_of(@focus)
   children.insert(0, subtree)
@@ -177,7 +195,7 @@ pub fn Zipper.append_child<T: Owned + Copy, E>(
   }
 
   claim if fails { identical(self, old self) }
-  claim identical(@ahead(), (old self).ahead())
+  claim identical(@ahead(), (old self).ahead()) and @path() == old @path()
 
   var children = children_of(@focus)
   children.push(subtree)
@@ -195,6 +213,14 @@ pub fn Zipper.remove<T: Owned + Copy, E>(edit self, rebuild: Rebuild<T, E>) -> R
       if result.landing is :right { [@focus] + @ahead() } else { @ahead() },
       (old self).ahead(),
     )
+  }
+
+  claim if succeeds {
+    @path() == match result.landing {
+      :right => old @path()
+      :left => sibling_path(old @path(), -1)
+      :parent => parent_path(old @path())
+    }
   }
 
   edit level = @levels.last() else fail AtRoot {}
@@ -324,6 +350,15 @@ fn enclose<T: Owned + Copy, E>(levels: [Level<T>], take subtree: T, rebuild: Reb
 }
 
 // The claims above are written in terms of these definitions, which are never compiled.
+
+// The path of a node's parent. The root's path stays as it is.
+pub spec fn parent_path(path: [Int]) -> [Int] { path[..max(path.size - 1, 0)] }
+
+// The path of the sibling that's `offset` places to a node's right. The root's path stays as it is.
+pub spec fn sibling_path(path: [Int], offset: Int) -> [Int] {
+  index = path.last() else return []
+  parent_path(path) + [index + offset]
+}
 
 // Whether no ancestor of the focus is waiting to be rebuilt.
 internal spec fn Zipper.is_unedited(self) -> Bool { @stale == 0 }
