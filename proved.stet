@@ -1,99 +1,75 @@
-// This file is only here for its proofs, and the package's users can't import it. A generic
-// function is proved for the types and functions that it's given, so this gives the cursor a tree
-// whose nodes may have any number of children.
-import ./zipper { Zipper }
+// This file and laws/ are only here for their proofs, and the package's users can't import them.
+// A generic function is proved for the types and functions that it's given, so this gives three
+// trees to the laws, which make every call that the cursor has.
+import ./laws/edits { Edit }
+import ./laws/moves { Move }
+import ./laws/walks
+import ./zipper { ChildrenOf, Rebuild, Zipper }
 
-pub data Tree { label: Int, children: List<Tree> }
+// Values to call the laws with. Each law is proved for all of its arguments, and not just these.
+pub data Inputs<T: Owned + Copy> { root: T, height: Int, moves: List<Move>, change: Edit }
 
-fn children_of(node: Tree) -> List<Tree> { node.children }
+spec fn Inputs.is_valid(self, children_of: ChildrenOf<T>) -> Bool {
+  walks.is_within(@root, @height, children_of)
+}
 
+fn call_laws<T: Owned + Copy, E>(
+  inputs: Inputs<T>,
+  children_of: ChildrenOf<T>,
+  rebuild: Rebuild<T, E>,
+) fails zipper.AtRoot | E {
+  proved require inputs.is_valid(children_of)
+
+  _ = moves.wander(inputs.root, inputs.moves, children_of, rebuild)
+  _ = walks.walk(inputs.root, inputs.height, children_of, rebuild)
+
+  var cursor = Zipper.new(inputs.root)
+  for move in inputs.moves { moves.make_move(edit cursor, move, children_of, rebuild) }
+  edits.make_edit(edit cursor, inputs.change, inputs.root, children_of, rebuild)
+}
+
+// Each tree's `rebuild` may refuse a node, so that the proofs also cover a call that fails.
 pub data Refused {}
 
-// This refuses some nodes, so that the proofs also cover a call that fails.
-fn rebuild(node: Tree, take children: List<Tree>) -> Tree {
+// This stands for any tree, with a number for each subtree. Nothing calls it, so the prover knows
+// nothing about its two functions.
+pub fn any_tree(
+  inputs: Inputs<Int>,
+  children_of: pure fn(Int) -> List<Int>,
+  rebuild: pure fn(Int, take List<Int>) -> Int fails Refused,
+) {
+  proved require inputs.is_valid(children_of)
+
+  call_laws(inputs, children_of, rebuild)
+}
+
+pub data PlainTree { label: Int, children: List<PlainTree> }
+
+fn PlainTree.children_of(node: PlainTree) -> List<PlainTree> { node.children }
+
+fn PlainTree.rebuild(node: PlainTree, take children: List<PlainTree>) -> PlainTree {
   if node.label < 0 { fail Refused {} }
-  Tree { label: node.label, children }
+  PlainTree { label: node.label, children }
 }
 
-pub type Move = down(Int) | up | to_root | left | right | next | skip
+pub fn plain_tree(inputs: Inputs<PlainTree>) {
+  proved require inputs.is_valid(PlainTree.children_of)
 
-pub type Edit =
-  | replace
-  | insert_left
-  | insert_right
-  | prepend_child
-  | append_child
-  | remove
-  | remove_and_skip
-
-pub fn make_move(edit cursor: Zipper<Tree>, move: Move) {
-  match move {
-    :down(index) => _ = cursor.down(children_of, index)
-    :up => _ = cursor.up(rebuild)
-    :to_root => cursor.to_root(rebuild)
-    :left => _ = cursor.left()
-    :right => _ = cursor.right()
-    :next => _ = cursor.next(children_of, rebuild)
-    :skip => _ = cursor.skip(rebuild)
-  }
+  call_laws(inputs, PlainTree.children_of, PlainTree.rebuild)
 }
 
-pub fn make_edit(edit cursor: Zipper<Tree>, change: Edit, subtree: Tree) {
-  match change {
-    :replace => cursor.replace(subtree)
-    :insert_left => cursor.insert_left(subtree)
-    :insert_right => cursor.insert_right(subtree)
-    :prepend_child => cursor.prepend_child(subtree, children_of, rebuild)
-    :append_child => cursor.append_child(subtree, children_of, rebuild)
-    :remove => _ = cursor.remove(rebuild)
-    :remove_and_skip => _ = cursor.remove_and_skip(rebuild)
-  }
+// The kind of tree that README.md recommends.
+pub data FrozenTree { label: Int, children: Frozen<List<FrozenTree>> }
+
+fn FrozenTree.children_of(node: FrozenTree) -> List<FrozenTree> { node.children.value }
+
+fn FrozenTree.rebuild(node: FrozenTree, take children: List<FrozenTree>) -> FrozenTree {
+  if node.label < 0 { fail Refused {} }
+  FrozenTree { label: node.label, children: Frozen.of(children) }
 }
 
-// Whatever moves are made, possible or not, going back to the root gives the original tree.
-pub fn wander(root: Tree, moves: [Move]) -> Tree {
-  claim succeeds and result == root
+pub fn frozen_tree(inputs: Inputs<FrozenTree>) {
+  proved require inputs.is_valid(FrozenTree.children_of)
 
-  var cursor = Zipper.new(root)
-  for move in moves {
-    invariant cursor.holds_unedited(root)
-
-    make_move(edit cursor, move)
-  }
-
-  cursor.to_root(rebuild)
-  cursor.focus
-}
-
-// The subtrees in the order that plain recursion visits them.
-spec fn preorder(node: Tree) -> [Tree] { [node] + node.children.flat_map(child => preorder(child)) }
-
-// The focus and all that comes after it.
-spec fn unvisited(cursor: Zipper<Tree>) -> [Tree] {
-  preorder(cursor.focus) + cursor.ahead().flat_map(child => preorder(child))
-}
-
-// A walk that resumes, whatever was edited while it was paused, misses nothing that's ahead of it.
-pub fn resume(paused: Zipper<Tree>) -> List<Tree> {
-  claim if succeeds { result == unvisited(paused) }
-  claim if paused.is_unedited() { succeeds }
-  claim terminates
-
-  var cursor = copy paused, visited = List<Tree>()
-  loop {
-    decreases unvisited(paused).size - visited.size
-    invariant visited + unvisited(cursor) == unvisited(paused)
-    invariant if paused.is_unedited() { cursor.is_unedited() }
-
-    visited.push(cursor.focus)
-    if not cursor.next(children_of, rebuild) { return visited }
-  }
-}
-
-// A walk from the root visits each node once, in the order that plain recursion would.
-pub fn walk(root: Tree) -> List<Tree> {
-  claim succeeds and result == preorder(root)
-  claim terminates
-
-  resume(Zipper.new(root))
+  call_laws(inputs, FrozenTree.children_of, FrozenTree.rebuild)
 }

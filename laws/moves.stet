@@ -1,0 +1,41 @@
+// What moves do to the whole tree.
+import ../zipper { ChildrenOf, Rebuild, Zipper }
+
+pub type Move = down(Int) | up | to_root | left | right | next | skip
+
+pub fn make_move<T: Owned + Copy, E>(
+  edit cursor: Zipper<T>,
+  move: Move,
+  children_of: ChildrenOf<T>,
+  rebuild: Rebuild<T, E>,
+) fails E {
+  match move {
+    :down(index) => _ = cursor.down(children_of, index)
+    :up => _ = cursor.up(rebuild)
+    :to_root => cursor.to_root(rebuild)
+    :left => _ = cursor.left()
+    :right => _ = cursor.right()
+    :next => _ = cursor.next(children_of, rebuild)
+    :skip => _ = cursor.skip(rebuild)
+  }
+}
+
+// Whatever moves are made, possible or not, going back to the root gives the original tree.
+pub fn wander<T: Owned + Copy, E>(
+  root: T,
+  moves: [Move],
+  children_of: ChildrenOf<T>,
+  rebuild: Rebuild<T, E>,
+) -> T fails E {
+  claim succeeds and identical(result, root)
+
+  var cursor = Zipper.new(root)
+  for move in moves {
+    invariant cursor.holds_unedited(root)
+
+    make_move(edit cursor, move, children_of, rebuild)
+  }
+
+  cursor.to_root(rebuild)
+  cursor.focus
+}
