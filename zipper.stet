@@ -64,6 +64,8 @@ pub fn Zipper.path(self) -> List<Int> { @levels.map(level => level.left.size) }
 
 // Returns the whole tree with every edit so far, and leaves the cursor where it is.
 pub fn Zipper.tree<T: Owned + Copy, E>(self, rebuild: Rebuild<T, E>) -> T fails E {
+  claim identical(@whole(rebuild), if succeeds { some(result) } else { none })
+
   if @stale == 0 { @stored_node(0) } else { @rebuilt_ancestor(0, rebuild) }
 }
 
@@ -293,8 +295,10 @@ pub fn Zipper.remove_and_skip<T: Owned + Copy, E>(edit self, rebuild: Rebuild<T,
 // Moves to the ancestor at `depth`, or stays if that's the focus's own depth.
 fn Zipper.climb_to<T: Owned + Copy, E>(edit self, depth: Size, rebuild: Rebuild<T, E>) fails E {
   require depth <= @levels.size
+  claim identical(@whole(rebuild), (old self).whole(rebuild))
 
   if depth < @stale {
+    proof enclose_in_two(@levels[..@stale], depth, @stored_node(@stale), rebuild)
     @replace_ancestor(depth, @rebuilt_ancestor(depth, rebuild))
   } else if depth < @levels.size {
     @levels.truncate(depth + 1)
@@ -345,7 +349,17 @@ fn Level.around(self, take child: T) -> List<T> {
 // only reads the levels, so that a `rebuild` that fails partway up can't leave a cursor half moved.
 fn enclose<T: Owned + Copy, E>(levels: [Level<T>], take subtree: T, rebuild: Rebuild<T, E>) -> T
     fails E {
-  for level in reverse levels { subtree = rebuild(level.parent, level.around(subtree)) }
+  claim identical(enclosed(levels, subtree, rebuild), if succeeds { some(result) } else { none })
+
+  for at, level in reverse levels {
+    invariant identical(
+      enclosed(levels[..at], subtree, rebuild),
+      enclosed(levels, old subtree, rebuild),
+    )
+
+    subtree = rebuild(level.parent, level.around(subtree))
+  }
+
   subtree
 }
 
@@ -368,6 +382,25 @@ pub spec fn Zipper.holds_unedited(self, root: T) -> Bool {
   @stale == 0 and identical(@stored_node(0), root)
 }
 
+// What `tree` returns, or none if it fails.
+pub spec fn Zipper.whole<T: Owned + Copy, E>(self, rebuild: Rebuild<T, E>) -> T? {
+  enclosed(@levels[..@stale], @stored_node(@stale), rebuild)
+}
+
+spec fn enclosed<T: Owned + Copy, E>(levels: [Level<T>], subtree: T, rebuild: Rebuild<T, E>) -> T? {
+  last = levels.last() else return subtree
+  parent = try rebuilt(last.parent, last.children(subtree), rebuild)
+  enclosed(levels[..levels.size - 1], parent, rebuild)
+}
+
+spec fn Level.children(self, child: T) -> [T] { @left + [child] + @right.reversed() }
+
+// What `rebuild` returns, or none if it refuses the children or no List could hold them.
+pub spec fn rebuilt<T: Owned + Copy, E>(parent: T, children: [T], rebuild: Rebuild<T, E>) -> T? {
+  if children.size > 1 << 48 { return none }
+  some(rebuild(parent, children)) catch _ { none }
+}
+
 // The subtrees that a walk has yet to visit once it's done with the focus, in order.
 pub spec fn Zipper.ahead(self) -> [T] { right_of(@levels) }
 
@@ -381,4 +414,30 @@ proof fn finished_levels_add_nothing<T: Owned + Copy>(levels: [Level<T>], depth:
   require every index in depth..levels.size { levels[index].right.is_empty() }
 
   claim identical(right_of(levels), right_of(levels[..depth]))
+}
+
+// Rebuilding the inner levels, and then the outer ones, is the same as rebuilding them all at once.
+proof fn enclose_in_two<T: Owned + Copy, E>(
+  levels: [Level<T>],
+  depth: Int,
+  subtree: T,
+  rebuild: Rebuild<T, E>,
+) {
+  require 0 <= depth <= levels.size
+
+  claim identical(
+    enclosed(levels, subtree, rebuild),
+    if enclosed(levels[depth..], subtree, rebuild) is some(inner) {
+      enclosed(levels[..depth], inner, rebuild)
+    } else {
+      none
+    },
+  )
+
+  if depth < levels.size {
+    last = levels[levels.size - 1]
+    if rebuilt(last.parent, last.children(subtree), rebuild) is some(parent) {
+      enclose_in_two(levels[..levels.size - 1], depth, parent, rebuild)
+    }
+  }
 }

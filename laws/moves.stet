@@ -9,6 +9,12 @@ pub fn make_move<T: Owned + Copy, E>(
   children_of: ChildrenOf<T>,
   rebuild: Rebuild<T, E>,
 ) fails E {
+  // No move loses an edit, or changes the tree in any other way.
+  claim identical(cursor.whole(rebuild), (old cursor).whole(rebuild))
+
+  // A move only fails if `rebuild` refuses part of the edited tree.
+  claim if fails { (old cursor).whole(rebuild) is none }
+
   match move {
     :down(index) => _ = cursor.down(children_of, index)
     :up => _ = cursor.up(rebuild)
