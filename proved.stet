@@ -3,6 +3,8 @@
 // trees to the laws, which make every call that the cursor has.
 import ./laws/edits { Edit }
 import ./laws/moves { Move }
+import ./laws/plain { is_lawful }
+import ./laws/views
 import ./laws/walks
 import ./zipper { ChildrenOf, Rebuild, Zipper }
 
@@ -23,9 +25,10 @@ fn call_laws<T: Owned + Copy, E>(
   _ = moves.wander(inputs.root, inputs.moves, children_of, rebuild)
   _ = walks.walk(inputs.root, inputs.height, children_of, rebuild)
 
-  var cursor = Zipper.new(inputs.root)
+  var cursor = views.start(inputs.root, children_of, rebuild)
   for move in inputs.moves { moves.make_move(edit cursor, move, children_of, rebuild) }
   edits.make_edit(edit cursor, inputs.change, inputs.root, children_of, rebuild)
+  _ = views.look(cursor, children_of, rebuild)
 }
 
 // Each tree's `rebuild` may refuse a node, so that the proofs also cover a call that fails.
@@ -59,17 +62,23 @@ pub fn plain_tree(inputs: Inputs<PlainTree>) {
 }
 
 // The kind of tree that README.md recommends.
-pub data FrozenTree { label: Int, children: Frozen<List<FrozenTree>> }
+pub data FrozenTree { label: Int, max_children: Int, children: Frozen<List<FrozenTree>> }
 
 fn FrozenTree.children_of(node: FrozenTree) -> List<FrozenTree> { node.children.value }
 
 fn FrozenTree.rebuild(node: FrozenTree, take children: List<FrozenTree>) -> FrozenTree {
-  if node.label < 0 { fail Refused {} }
-  FrozenTree { label: node.label, children: Frozen.of(children) }
+  if children.size > node.max_children { fail Refused {} }
+  FrozenTree { ..node, children: Frozen.of(children) }
 }
 
 pub fn frozen_tree(inputs: Inputs<FrozenTree>) {
   proved require inputs.is_valid(FrozenTree.children_of)
 
   call_laws(inputs, FrozenTree.children_of, FrozenTree.rebuild)
+}
+
+// Some laws only apply to a lawful `rebuild`. This shows that ordinary ones are.
+pub proof fn both_trees_are_lawful() {
+  claim is_lawful(PlainTree.children_of, PlainTree.rebuild)
+  claim is_lawful(FrozenTree.children_of, FrozenTree.rebuild)
 }

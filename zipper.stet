@@ -5,6 +5,12 @@
 
 pub module
 
+import ./laws/plain {
+  children_at, is_lawful, node_at, parent_path, rebuilt, sibling_path, subtrees_after, with_node_at,
+}
+
+part laws/lemmas
+
 must only panic explicitly
 
 // Lists a node's children from left to right.
@@ -120,7 +126,7 @@ pub fn Zipper.left(edit self) -> Bool {
 
 // Moves to the next sibling. Returns false if there isn't one.
 pub fn Zipper.right(edit self) -> Bool {
-  claim result == ((old @levels).last() is some(last) and not last.right.is_empty())
+  claim result == (old self).has_next_sibling()
   claim if result { @path() == sibling_path(old @path(), 1) }
   claim if not result { identical(self, old self) }
 
@@ -218,10 +224,12 @@ pub fn Zipper.remove<T: Owned + Copy, E>(edit self, rebuild: Rebuild<T, E>) -> R
   }
 
   claim if succeeds {
-    @path() == match result.landing {
-      :right => old @path()
-      :left => sibling_path(old @path(), -1)
-      :parent => parent_path(old @path())
+    if (old self).has_next_sibling() {
+      result.landing is :right and @path() == old @path()
+    } else if (old @path()).last() != 0 {
+      result.landing is :left and @path() == sibling_path(old @path(), -1)
+    } else {
+      result.landing is :parent and @path() == parent_path(old @path())
     }
   }
 
@@ -296,6 +304,7 @@ pub fn Zipper.remove_and_skip<T: Owned + Copy, E>(edit self, rebuild: Rebuild<T,
 fn Zipper.climb_to<T: Owned + Copy, E>(edit self, depth: Size, rebuild: Rebuild<T, E>) fails E {
   require depth <= @levels.size
   claim identical(@whole(rebuild), (old self).whole(rebuild))
+  claim if fails { @whole(rebuild) is none }
 
   if depth < @stale {
     proof enclose_in_two(@levels[..@stale], depth, @stored_node(@stale), rebuild)
@@ -365,21 +374,38 @@ fn enclose<T: Owned + Copy, E>(levels: [Level<T>], take subtree: T, rebuild: Reb
 
 // The claims above are written in terms of these definitions, which are never compiled.
 
-// The path of a node's parent. The root's path stays as it is.
-pub spec fn parent_path(path: [Int]) -> [Int] { path[..max(path.size - 1, 0)] }
-
-// The path of the sibling that's `offset` places to a node's right. The root's path stays as it is.
-pub spec fn sibling_path(path: [Int], offset: Int) -> [Int] {
-  index = path.last() else return []
-  parent_path(path) + [index + offset]
-}
-
 // Whether no ancestor of the focus is waiting to be rebuilt.
 internal spec fn Zipper.is_unedited(self) -> Bool { @stale == 0 }
 
 // Whether the cursor still holds this tree at its root, with no edits to add to it.
 pub spec fn Zipper.holds_unedited(self, root: T) -> Bool {
   @stale == 0 and identical(@stored_node(0), root)
+}
+
+// Whether each ancestor that isn't stale has the children that its level says it has. That's true
+// of every cursor that has always been given this `children_of`.
+pub spec fn Zipper.is_in_step(self, children_of: ChildrenOf<T>) -> Bool {
+  are_in_step(@levels, @stale, @focus, children_of)
+}
+
+spec fn are_in_step<T: Owned + Copy>(
+  levels: [Level<T>],
+  stale: Int,
+  focus: T,
+  children_of: ChildrenOf<T>,
+) -> Bool {
+  every depth in 0..levels.size {
+    if depth >= stale {
+      identical(
+        children_of(levels[depth].parent),
+        levels[depth].children(stored(levels, depth + 1, focus)),
+      )
+    }
+  }
+}
+
+spec fn stored<T: Owned + Copy>(levels: [Level<T>], depth: Int, focus: T) -> T {
+  if 0 <= depth < levels.size { levels[depth].parent } else { focus }
 }
 
 // What `tree` returns, or none if it fails.
@@ -395,10 +421,8 @@ spec fn enclosed<T: Owned + Copy, E>(levels: [Level<T>], subtree: T, rebuild: Re
 
 spec fn Level.children(self, child: T) -> [T] { @left + [child] + @right.reversed() }
 
-// What `rebuild` returns, or none if it refuses the children or no List could hold them.
-pub spec fn rebuilt<T: Owned + Copy, E>(parent: T, children: [T], rebuild: Rebuild<T, E>) -> T? {
-  if children.size > 1 << 48 { return none }
-  some(rebuild(parent, children)) catch _ { none }
+pub spec fn Zipper.has_next_sibling(self) -> Bool {
+  @levels.last() is some(last) and not last.right.is_empty()
 }
 
 // The subtrees that a walk has yet to visit once it's done with the focus, in order.
@@ -407,37 +431,4 @@ pub spec fn Zipper.ahead(self) -> [T] { right_of(@levels) }
 spec fn right_of<T: Owned + Copy>(levels: [Level<T>]) -> [T] {
   last = levels.last() else return []
   last.right.reversed() + right_of(levels[..levels.size - 1])
-}
-
-proof fn finished_levels_add_nothing<T: Owned + Copy>(levels: [Level<T>], depth: Int) {
-  require 0 <= depth <= levels.size
-  require every index in depth..levels.size { levels[index].right.is_empty() }
-
-  claim identical(right_of(levels), right_of(levels[..depth]))
-}
-
-// Rebuilding the inner levels, and then the outer ones, is the same as rebuilding them all at once.
-proof fn enclose_in_two<T: Owned + Copy, E>(
-  levels: [Level<T>],
-  depth: Int,
-  subtree: T,
-  rebuild: Rebuild<T, E>,
-) {
-  require 0 <= depth <= levels.size
-
-  claim identical(
-    enclosed(levels, subtree, rebuild),
-    if enclosed(levels[depth..], subtree, rebuild) is some(inner) {
-      enclosed(levels[..depth], inner, rebuild)
-    } else {
-      none
-    },
-  )
-
-  if depth < levels.size {
-    last = levels[levels.size - 1]
-    if rebuilt(last.parent, last.children(subtree), rebuild) is some(parent) {
-      enclose_in_two(levels[..levels.size - 1], depth, parent, rebuild)
-    }
-  }
 }

@@ -17,6 +17,8 @@ pub fn make_edit<T: Owned + Copy, E>(
   children_of: ChildrenOf<T>,
   rebuild: Rebuild<T, E>,
 ) fails AtRoot | E {
+  claim if (old cursor).is_in_step(children_of) { cursor.is_in_step(children_of) }
+
   match change {
     :replace => cursor.replace(subtree)
     :insert_left => cursor.insert_left(subtree)

@@ -14,6 +14,7 @@ pub fn make_move<T: Owned + Copy, E>(
 
   // A move only fails if `rebuild` refuses part of the edited tree.
   claim if fails { (old cursor).whole(rebuild) is none }
+  claim if (old cursor).is_in_step(children_of) { cursor.is_in_step(children_of) }
 
   match move {
     :down(index) => _ = cursor.down(children_of, index)

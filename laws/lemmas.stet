@@ -1,0 +1,106 @@
+// The lemmas that need to see inside the cursor.
+part of zipper
+
+proof fn finished_levels_add_nothing<T: Owned + Copy>(levels: [Level<T>], depth: Int) {
+  require 0 <= depth <= levels.size
+  require every index in depth..levels.size { levels[index].right.is_empty() }
+
+  claim identical(right_of(levels), right_of(levels[..depth]))
+}
+
+// Rebuilding the inner levels, and then the outer ones, is the same as rebuilding them all at once.
+proof fn enclose_in_two<T: Owned + Copy, E>(
+  levels: [Level<T>],
+  depth: Int,
+  subtree: T,
+  rebuild: Rebuild<T, E>,
+) {
+  require 0 <= depth <= levels.size
+
+  claim identical(
+    enclosed(levels, subtree, rebuild),
+    if enclosed(levels[depth..], subtree, rebuild) is some(inner) {
+      enclosed(levels[..depth], inner, rebuild)
+    } else {
+      none
+    },
+  )
+
+  if depth < levels.size {
+    last = levels[levels.size - 1]
+    if rebuilt(last.parent, last.children(subtree), rebuild) is some(parent) {
+      enclose_in_two(levels[..levels.size - 1], depth, parent, rebuild)
+    }
+  }
+}
+
+spec fn path_of<T: Owned + Copy>(levels: [Level<T>]) -> [Int] {
+  levels.map(level => level.left.size)
+}
+
+// The levels lead through the tree to the focus, and rebuilding them changes just that place.
+proof fn levels_match_tree<T: Owned + Copy, E>(
+  levels: [Level<T>],
+  stale: Int,
+  focus: T,
+  root: T,
+  children_of: ChildrenOf<T>,
+  rebuild: Rebuild<T, E>,
+) {
+  require 0 <= stale <= levels.size, is_lawful(children_of, rebuild)
+  require are_in_step(levels, stale, focus, children_of)
+  require identical(enclosed(levels[..stale], stored(levels, stale, focus), rebuild), some(root))
+  decreases levels.size
+
+  claim identical(node_at(root, path_of(levels), children_of), some(focus))
+  claim identical(subtrees_after(root, path_of(levels), children_of), right_of(levels))
+  claim if levels.last() is some(last) {
+    node_at(root, parent_path(path_of(levels)), children_of) is some(parent)
+      and identical(children_of(parent), last.children(focus))
+      and every children: List<T> {
+        identical(rebuilt(parent, children, rebuild), rebuilt(last.parent, children, rebuild))
+      }
+  }
+
+  claim every subtree: T {
+    identical(
+      with_node_at(root, path_of(levels), subtree, children_of, rebuild),
+      enclosed(levels, subtree, rebuild),
+    )
+  }
+
+  if levels.last() is some(last) {
+    above = levels[..levels.size - 1]
+    prove parent_path(path_of(levels)) == path_of(above)
+    prove every subtree: T {
+      identical(last.children(focus).with_item_at(last.left.size, subtree), last.children(subtree))
+    }
+
+    if stale < levels.size {
+      levels_match_tree(above, stale, last.parent, root, children_of, rebuild)
+    } else {
+      if rebuilt(last.parent, last.children(focus), rebuild) is some(parent) {
+        levels_match_tree(above, above.size, parent, root, children_of, rebuild)
+      }
+    }
+  }
+}
+
+internal proof fn cursor_matches_tree<T: Owned + Copy, E>(
+  cursor: Zipper<T>,
+  root: T,
+  children_of: ChildrenOf<T>,
+  rebuild: Rebuild<T, E>,
+) {
+  spec path = cursor.path()
+
+  require is_lawful(children_of, rebuild), cursor.is_in_step(children_of)
+  require identical(cursor.whole(rebuild), some(root))
+
+  claim identical(node_at(root, path, children_of), some(cursor.focus))
+  claim identical(subtrees_after(root, path, children_of), cursor.ahead())
+  claim cursor.has_next_sibling()
+    == (path.size > 0 and node_at(root, sibling_path(path, 1), children_of) is not none)
+
+  levels_match_tree(cursor.levels, cursor.stale, cursor.focus, root, children_of, rebuild)
+}

@@ -1,0 +1,75 @@
+// A whole tree and paths into it, with no cursor. The claims use these to say what a call does.
+import ../zipper { ChildrenOf, Rebuild }
+
+// The path of a node's parent. The root's path stays as it is.
+pub spec fn parent_path(path: [Int]) -> [Int] { path[..max(path.size - 1, 0)] }
+
+// The path of the sibling that's `offset` places to a node's right. The root's path stays as it is.
+pub spec fn sibling_path(path: [Int], offset: Int) -> [Int] {
+  index = path.last() else return []
+  parent_path(path) + [index + offset]
+}
+
+// What `rebuild` returns, or none if it refuses the children or no List could hold them.
+pub spec fn rebuilt<T: Owned + Copy, E>(parent: T, children: [T], rebuild: Rebuild<T, E>) -> T? {
+  if children.size > 1 << 48 { return none }
+  some(rebuild(parent, children)) catch _ { none }
+}
+
+// Whether a rebuilt node has just the children that it was given, and is otherwise as it was: it
+// makes no difference to rebuild that node in place of the original.
+pub spec fn is_lawful<T: Owned + Copy, E>(
+  children_of: ChildrenOf<T>,
+  rebuild: Rebuild<T, E>,
+) -> Bool {
+  every node: T {
+    every children: List<T> {
+      if rebuilt(node, children, rebuild) is some(built) {
+        identical(children_of(built), children) and every others: List<T> {
+          identical(rebuilt(built, others, rebuild), rebuilt(node, others, rebuild))
+        }
+      }
+    }
+  }
+}
+
+// The subtree at a path, if there is one.
+pub spec fn node_at<T: Owned + Copy>(root: T, path: [Int], children_of: ChildrenOf<T>) -> T? {
+  index = path.last() else return root
+  children = children_of(try node_at(root, parent_path(path), children_of))
+  if 0 <= index < children.size { children[index] } else { none }
+}
+
+pub spec fn children_at<T: Owned + Copy>(root: T, path: [Int], children_of: ChildrenOf<T>) -> [T] {
+  if node_at(root, path, children_of) is some(node) { children_of(node) } else { [] }
+}
+
+// The later siblings of the node at a path, then those of its parent, and so on up to the root.
+pub spec fn subtrees_after<T: Owned + Copy>(
+  root: T,
+  path: [Int],
+  children_of: ChildrenOf<T>,
+) -> [T] {
+  index = path.last() else return []
+  siblings = children_at(root, parent_path(path), children_of)
+  later = if 0 <= index < siblings.size { siblings[index + 1..] } else { [] }
+  later + subtrees_after(root, parent_path(path), children_of)
+}
+
+// The tree with another subtree at a path. It's none if there's no such path, or `rebuild` refuses.
+pub spec fn with_node_at<T: Owned + Copy, E>(
+  root: T,
+  path: [Int],
+  subtree: T,
+  children_of: ChildrenOf<T>,
+  rebuild: Rebuild<T, E>,
+) -> T? {
+  decreases path.size
+
+  index = path.last() else return subtree
+  parent = try node_at(root, parent_path(path), children_of)
+  children = children_of(parent)
+  if index < 0 or index >= children.size { return none }
+  changed = try rebuilt(parent, children.with_item_at(index, subtree), rebuild)
+  with_node_at(root, parent_path(path), changed, children_of, rebuild)
+}

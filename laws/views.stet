@@ -1,0 +1,37 @@
+// How a cursor's focus and path, and the terms that its claims use, relate to its whole tree.
+import ../zipper { ChildrenOf, Rebuild, Zipper }
+import ./plain { is_lawful, node_at, sibling_path, subtrees_after }
+
+// A new cursor holds the tree that it was given.
+pub fn start<T: Owned + Copy, E>(
+  root: T,
+  children_of: ChildrenOf<T>,
+  rebuild: Rebuild<T, E>,
+) -> Zipper<T> {
+  claim identical(result.whole(rebuild), some(root)) and result.is_in_step(children_of)
+
+  Zipper.new(root)
+}
+
+// The focus is what the tree has at the cursor's path, and what's ahead is what follows that path.
+pub fn look<T: Owned + Copy, E>(
+  cursor: Zipper<T>,
+  children_of: ChildrenOf<T>,
+  rebuild: Rebuild<T, E>,
+) -> T fails E {
+  spec path = cursor.path()
+
+  claim if succeeds and is_lawful(children_of, rebuild) and cursor.is_in_step(children_of) {
+    identical(node_at(result, path, children_of), some(cursor.focus))
+      and identical(subtrees_after(result, path, children_of), cursor.ahead())
+      and cursor.has_next_sibling()
+        == (path.size > 0 and node_at(result, sibling_path(path, 1), children_of) is not none)
+  }
+
+  root = cursor.tree(rebuild)
+  proof if is_lawful(children_of, rebuild) and cursor.is_in_step(children_of) {
+    zipper.cursor_matches_tree(cursor, root, children_of, rebuild)
+  }
+
+  root
+}
