@@ -6,7 +6,8 @@
 pub module
 
 import ./laws/plain {
-  children_at, is_lawful, node_at, parent_path, rebuilt, sibling_path, subtrees_after, with_node_at,
+  children_at, is_lawful, node_at, parent_path, rebuilt, sibling_path, subtrees_after,
+  with_children_at, with_node_at,
 }
 
 part laws/lemmas
@@ -233,6 +234,8 @@ pub fn Zipper.remove<T: Owned + Copy, E>(edit self, rebuild: Rebuild<T, E>) -> R
     }
   }
 
+  claim identical(if succeeds { @whole(rebuild) } else { none }, (old self).without_focus(rebuild))
+
   edit level = @levels.last() else fail AtRoot {}
   (node, landing) = if level.right.pop() is some(sibling) {
     (sibling, Landing.right)
@@ -273,6 +276,8 @@ pub fn Zipper.skip<T: Owned + Copy, E>(edit self, rebuild: Rebuild<T, E>) -> Boo
     identical(if result { [@focus] + @ahead() } else { [] }, (old self).ahead())
   }
 
+  claim identical(if succeeds { @whole(rebuild) } else { none }, (old self).whole(rebuild))
+
   fork = @nearest_fork() else return false
   @climb_to(fork + 1, rebuild)
   @right()
@@ -287,12 +292,15 @@ pub fn Zipper.remove_and_skip<T: Owned + Copy, E>(edit self, rebuild: Rebuild<T,
     identical(if result { [@focus] + @ahead() } else { [] }, (old self).ahead())
   }
 
+  claim identical(if succeeds { @whole(rebuild) } else { none }, (old self).without_focus(rebuild))
+
   if @nearest_fork() is some(fork) and fork < @levels.size - 1 {
     proof finished_levels_add_nothing(@levels, fork + 1)
 
     // A `remove` and then a `skip` would be left half done if the skip's rebuild failed.
     last = @levels.size - 1
     parent = rebuild(@levels[last].parent, @levels[last].left)
+    proof enclose_in_two(@levels[..last], fork + 1, parent, rebuild)
     @replace_ancestor(fork + 1, enclose(@levels[fork + 1..last], parent, rebuild))
     return @right()
   }
@@ -303,8 +311,7 @@ pub fn Zipper.remove_and_skip<T: Owned + Copy, E>(edit self, rebuild: Rebuild<T,
 // Moves to the ancestor at `depth`, or stays if that's the focus's own depth.
 fn Zipper.climb_to<T: Owned + Copy, E>(edit self, depth: Size, rebuild: Rebuild<T, E>) fails E {
   require depth <= @levels.size
-  claim identical(@whole(rebuild), (old self).whole(rebuild))
-  claim if fails { @whole(rebuild) is none }
+  claim identical(if succeeds { @whole(rebuild) } else { none }, (old self).whole(rebuild))
 
   if depth < @stale {
     proof enclose_in_two(@levels[..@stale], depth, @stored_node(@stale), rebuild)
@@ -411,6 +418,13 @@ spec fn stored<T: Owned + Copy>(levels: [Level<T>], depth: Int, focus: T) -> T {
 // What `tree` returns, or none if it fails.
 pub spec fn Zipper.whole<T: Owned + Copy, E>(self, rebuild: Rebuild<T, E>) -> T? {
   enclosed(@levels[..@stale], @stored_node(@stale), rebuild)
+}
+
+// What `tree` would return if the focus were taken out, or none if it would fail.
+spec fn Zipper.without_focus<T: Owned + Copy, E>(self, rebuild: Rebuild<T, E>) -> T? {
+  last = try @levels.last()
+  parent = try rebuilt(last.parent, last.left + last.right.reversed(), rebuild)
+  enclosed(@levels[..@levels.size - 1], parent, rebuild)
 }
 
 spec fn enclosed<T: Owned + Copy, E>(levels: [Level<T>], subtree: T, rebuild: Rebuild<T, E>) -> T? {

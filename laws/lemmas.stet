@@ -104,3 +104,51 @@ internal proof fn cursor_matches_tree<T: Owned + Copy, E>(
 
   levels_match_tree(cursor.levels, cursor.stale, cursor.focus, root, children_of, rebuild)
 }
+
+// Rebuilding the levels around a new focus, or a new parent, changes just that place in the tree.
+internal proof fn edits_reach_tree<T: Owned + Copy, E>(
+  cursor: Zipper<T>,
+  root: T,
+  children_of: ChildrenOf<T>,
+  rebuild: Rebuild<T, E>,
+) {
+  spec path = cursor.path()
+
+  require is_lawful(children_of, rebuild), cursor.is_in_step(children_of)
+  require identical(cursor.whole(rebuild), some(root))
+
+  claim identical(node_at(root, path, children_of), some(cursor.focus))
+  claim every subtree: T {
+    identical(
+      with_node_at(root, path, subtree, children_of, rebuild),
+      enclosed(cursor.levels, subtree, rebuild),
+    )
+  }
+
+  claim if cursor.levels.last() is some(last) {
+    identical(children_at(root, parent_path(path), children_of), last.children(cursor.focus))
+      and every children: List<T> {
+        identical(
+          with_children_at(root, parent_path(path), children, children_of, rebuild),
+          if rebuilt(last.parent, children, rebuild) is some(parent) {
+            enclosed(cursor.levels[..path.size - 1], parent, rebuild)
+          } else {
+            none
+          },
+        )
+      }
+  }
+
+  levels_match_tree(cursor.levels, cursor.stale, cursor.focus, root, children_of, rebuild)
+  if cursor.levels.last() is some(last) {
+    above = cursor.levels[..path.size - 1]
+    prove parent_path(path) == path_of(above)
+    if cursor.stale < path.size {
+      levels_match_tree(above, cursor.stale, last.parent, root, children_of, rebuild)
+    } else {
+      if rebuilt(last.parent, last.children(cursor.focus), rebuild) is some(parent) {
+        levels_match_tree(above, above.size, parent, root, children_of, rebuild)
+      }
+    }
+  }
+}

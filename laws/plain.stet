@@ -73,3 +73,15 @@ pub spec fn with_node_at<T: Owned + Copy, E>(
   changed = try rebuilt(parent, children.with_item_at(index, subtree), rebuild)
   with_node_at(root, parent_path(path), changed, children_of, rebuild)
 }
+
+// The tree in which the node at a path has other children.
+pub spec fn with_children_at<T: Owned + Copy, E>(
+  root: T,
+  path: [Int],
+  children: [T],
+  children_of: ChildrenOf<T>,
+  rebuild: Rebuild<T, E>,
+) -> T? {
+  changed = try rebuilt(try node_at(root, path, children_of), children, rebuild)
+  with_node_at(root, path, changed, children_of, rebuild)
+}
