@@ -29,6 +29,16 @@ fn call_laws<T: Owned + Copy, E>(
   for move in inputs.moves { moves.make_move(edit cursor, move, children_of, rebuild) }
   edits.make_edit(edit cursor, inputs.change, inputs.root, children_of, rebuild)
   _ = views.look(cursor, children_of, rebuild)
+
+  // Nothing needs this lemma. It's cited so that it's proved for each tree.
+  proof edits.other_branches_are_spared(
+    inputs.root,
+    [],
+    inputs.change,
+    inputs.root,
+    children_of,
+    rebuild,
+  )
 }
 
 // Each tree's `rebuild` may refuse a node, so that the proofs also cover a call that fails.

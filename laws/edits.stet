@@ -1,6 +1,8 @@
 // What edits do to the whole tree.
 import ../zipper { AtRoot, ChildrenOf, Rebuild, Zipper }
-import ./plain { children_at, is_lawful, parent_path, with_children_at, with_node_at }
+import ./plain {
+  children_at, is_lawful, node_at, parent_path, rebuilt, with_children_at, with_node_at,
+}
 
 pub type Edit =
   | replace
@@ -76,5 +78,77 @@ pub fn make_edit<T: Owned + Copy, E>(
     :append_child => cursor.append_child(subtree, children_of, rebuild)
     :remove => _ = cursor.remove(rebuild)
     :remove_and_skip => _ = cursor.remove_and_skip(rebuild)
+  }
+}
+
+// The harm that an edit must never do, whatever `edited` says: to disturb another branch. Each
+// subtree that hangs off the way to the node that's changed is as it was. That node is the focus,
+// or its parent if the edit adds or removes a sibling.
+pub proof fn other_branches_are_spared<T: Owned + Copy, E>(
+  before: T,
+  path: [Int],
+  change: Edit,
+  subtree: T,
+  children_of: ChildrenOf<T>,
+  rebuild: Rebuild<T, E>,
+) {
+  spec changed = if change is :replace | :prepend_child | :append_child {
+    path
+  } else {
+    parent_path(path)
+  }
+
+  claim if is_lawful(children_of, rebuild)
+      and edited(before, path, change, subtree, children_of, rebuild) is some(after) {
+    agree_beside(before, after, changed, children_of)
+  }
+
+  prove every node: T {
+    if is_lawful(children_of, rebuild)
+        and with_node_at(before, changed, node, children_of, rebuild) is some(after) {
+      agree_beside(before, after, changed, children_of)
+    }
+  } by {
+    if is_lawful(children_of, rebuild)
+        and with_node_at(before, changed, node, children_of, rebuild) is some(after) {
+      only_the_path_changes(before, after, changed, node, children_of, rebuild)
+    }
+  }
+}
+
+// Whether two trees have the same siblings beside each node that a path goes through.
+spec fn agree_beside<T: Owned + Copy>(a: T, b: T, path: [Int], children_of: ChildrenOf<T>) -> Bool {
+  decreases path.size
+
+  index = path.last() else return true
+  above = parent_path(path)
+  in_a = children_at(a, above, children_of)
+  in_b = children_at(b, above, children_of)
+  0 <= index < in_a.size
+    and in_b.size == in_a.size
+    and identical(in_a.without(index), in_b.without(index))
+    and agree_beside(a, b, above, children_of)
+}
+
+proof fn only_the_path_changes<T: Owned + Copy, E>(
+  before: T,
+  after: T,
+  path: [Int],
+  subtree: T,
+  children_of: ChildrenOf<T>,
+  rebuild: Rebuild<T, E>,
+) {
+  require is_lawful(children_of, rebuild)
+  require identical(with_node_at(before, path, subtree, children_of, rebuild), some(after))
+  decreases path.size
+
+  claim identical(node_at(after, path, children_of), some(subtree))
+  claim agree_beside(before, after, path, children_of)
+
+  if path.last() is some(index)
+      and node_at(before, parent_path(path), children_of) is some(parent) {
+    if rebuilt(parent, children_of(parent).with_item_at(index, subtree), rebuild) is some(changed) {
+      only_the_path_changes(before, after, parent_path(path), changed, children_of, rebuild)
+    }
   }
 }
