@@ -4,6 +4,7 @@
 import ./laws/edits { Edit }
 import ./laws/moves { Move }
 import ./laws/plain { is_lawful }
+import ./laws/rebuilds
 import ./laws/views
 import ./laws/walks
 import ./zipper { ChildrenOf, Rebuild, Zipper }
@@ -29,6 +30,9 @@ fn call_laws<T: Owned + Copy, E>(
   for move in inputs.moves { moves.make_move(edit cursor, move, children_of, rebuild) }
   edits.make_edit(edit cursor, inputs.change, inputs.root, children_of, rebuild)
   _ = views.look(cursor, children_of, rebuild)
+  for move in inputs.moves { rebuilds.watch_move(edit cursor, move, children_of, rebuild) }
+  rebuilds.watch_edit(edit cursor, inputs.change, inputs.root, children_of, rebuild)
+  _ = rebuilds.watch_tree(cursor, rebuild)
 
   // Nothing needs this lemma. It's cited so that it's proved for each tree.
   proof edits.other_branches_are_spared(

@@ -381,8 +381,11 @@ fn enclose<T: Owned + Copy, E>(levels: [Level<T>], take subtree: T, rebuild: Reb
 
 // The claims above are written in terms of these definitions, which are never compiled.
 
-// Whether no ancestor of the focus is waiting to be rebuilt.
-internal spec fn Zipper.is_unedited(self) -> Bool { @stale == 0 }
+// The ancestors of the focus as the cursor last saw them, starting with the root.
+internal spec fn Zipper.ancestors(self) -> [T] { @levels.map(level => level.parent) }
+
+// The ancestors that are waiting to be rebuilt, since there's an edit below them.
+internal spec fn Zipper.waiting(self) -> [T] { @ancestors()[..@stale] }
 
 // Whether the cursor still holds this tree at its root, with no edits to add to it.
 pub spec fn Zipper.holds_unedited(self, root: T) -> Bool {

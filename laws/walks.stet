@@ -64,7 +64,7 @@ fn resume<T: Owned + Copy, E>(
 
   proved require every node in pending(paused) { is_within(node, height, children_of) }
   claim if succeeds { identical(result, all) }
-  claim if paused.is_unedited() { succeeds }
+  claim if paused.waiting().is_empty() { succeeds }
   claim terminates
 
   var cursor = copy paused, visited = List<T>()
@@ -75,7 +75,7 @@ fn resume<T: Owned + Copy, E>(
       visited + pending(cursor).flat_map(node => preorder(node, height, children_of)),
       all,
     )
-    invariant if paused.is_unedited() { cursor.is_unedited() }
+    invariant if paused.waiting().is_empty() { cursor.waiting().is_empty() }
 
     proof children_come_next(cursor.focus, height, children_of)
     visited.push(cursor.focus)
