@@ -22,7 +22,12 @@ type Step =
 
 type Answer = done | moved(Bool) | removed(Tree, Landing) | at_root
 
-data Model { root: Tree, path: List<Int> }
+data Model {
+  root: Tree,
+  path: List<Int>,
+  // The paths of the nodes that have an edit below them and haven't been rebuilt, innermost first.
+  waiting: List<List<Int>> = [],
+}
 
 fn node_at(node: Tree, path: [Int]) -> Tree {
   [index, ..] = path else return node
@@ -45,6 +50,27 @@ fn paths_in(node: Tree) -> List<List<Int>> {
 }
 
 fn is_within(path: [Int], top: [Int]) -> Bool { path.first_items(top.size) == top }
+
+// Innermost first.
+fn ancestors_of(path: [Int]) -> List<List<Int>> {
+  List.filled_by(path.size, depth => copy path[..depth]).reversed()
+}
+
+// Takes a step, and also returns the nodes that it should rebuild: one that's given a child, and
+// then each ancestor of an edit that the cursor is no longer below.
+fn Model.take_step(edit self, step: Step, subtree: Tree) -> (Answer, List<Tree>) {
+  start = copy @path
+  answer = @apply(step, subtree)
+  if step is not (:down(_) | :up | :to_root | :left | :right | :next | :skip) {
+    @waiting = ancestors_of(start)
+  }
+
+  above = ancestors_of(@path)
+  var due = @waiting.filter(path => not above.has(path))
+  if step is :prepend_child | :append_child { due.insert(0, start) }
+  @waiting.retain(path => above.has(path))
+  (answer, due.map(path => node_at(@root, path)))
+}
 
 fn Model.go_to(edit self, path: [Int]) -> Bool {
   if not paths_in(@root).any(known => known == path) { return false }
@@ -148,7 +174,14 @@ fn apply(
 }
 
 fn expect_same(cursor: Zipper<Tree>, model: Model) {
-  expect cursor.tree(rebuild) == model.root
+  var rebuilt = List<Tree>()
+  root = cursor.tree((node, take children) => {
+    built = rebuild(node, children)
+    rebuilt.push(built)
+    built
+  })
+
+  expect root == model.root and rebuilt == model.waiting.map(path => node_at(model.root, path))
   expect cursor.path() == model.path and cursor.depth() == model.path.size
   expect cursor.focus == node_at(model.root, model.path)
 }
@@ -157,20 +190,22 @@ fn expect_same(cursor: Zipper<Tree>, model: Model) {
 // then with one that fails on its second, and so on until the step goes through.
 fn take_step(edit cursor: Zipper<Tree>, edit model: Model, step: Step, subtree: Tree) {
   before = copy cursor
+  (expected, due) = model.take_step(step, subtree)
   var allowed = 0
   loop {
-    var calls = 0
+    var rebuilt = List<Tree>()
     answer = apply(edit cursor, step, subtree, (node, take children) => {
-      calls += 1
-      if calls > allowed { fail Locked { label: node.label } }
-      rebuild(node, children)
-    }) catch _ {
-      expect cursor == before
+      built = rebuild(node, children)
+      rebuilt.push(built)
+      if rebuilt.size > allowed { fail Locked { label: "call {rebuilt.size}" } }
+      built
+    }) catch failure {
+      expect failure == Locked { label: "call {allowed + 1}" } and cursor == before
       allowed += 1
       continue
     }
 
-    expect answer == model.apply(step, subtree)
+    expect answer == expected and rebuilt == due and allowed == due.size
     if answer is :at_root or (answer is :moved(false) and step is not :remove_and_skip) {
       expect cursor == before
     }
