@@ -1,6 +1,6 @@
 // Compares the cursor with a model that is just a whole tree and a path, and edits by recursion.
 import zipper { AtRoot, Landing, Zipper }
-import ./trees { Locked, Tree, children_of, rebuild, tree }
+import ./trees { FrozenTree, Locked, TestTree, Tree, tree }
 
 type Index = Int where -1 <= it <= 3
 
@@ -140,31 +140,31 @@ fn Model.remove(edit self, parent: [Int], index: Int) -> Answer {
   :removed(removed, :parent)
 }
 
-fn apply(
-  edit cursor: Zipper<Tree>,
+fn apply<T: TestTree>(
+  edit cursor: Zipper<T>,
   step: Step,
-  subtree: Tree,
-  remake: fn(Tree, take List<Tree>) -> Tree fails Locked,
+  subtree: T,
+  remake: fn(T, take List<T>) -> T fails Locked,
 ) -> Answer {
   {
     match step {
-      :down(index) => return :moved(cursor.down(children_of, index))
+      :down(index) => return :moved(cursor.down(T.child_list, index))
       :up => return :moved(cursor.up(remake))
       :left => return :moved(cursor.left())
       :right => return :moved(cursor.right())
-      :next => return :moved(cursor.next(children_of, remake))
+      :next => return :moved(cursor.next(T.child_list, remake))
       :skip => return :moved(cursor.skip(remake))
       :remove_and_skip => return :moved(cursor.remove_and_skip(remake))
       :remove => {
         removal = cursor.remove(remake)
-        return :removed(removal.subtree, removal.landing)
+        return :removed(removal.subtree.plain(), removal.landing)
       }
       :to_root => cursor.to_root(remake)
       :replace => cursor.replace(subtree)
       :insert_left => cursor.insert_left(subtree)
       :insert_right => cursor.insert_right(subtree)
-      :prepend_child => cursor.prepend_child(subtree, children_of, remake)
-      :append_child => cursor.append_child(subtree, children_of, remake)
+      :prepend_child => cursor.prepend_child(subtree, T.child_list, remake)
+      :append_child => cursor.append_child(subtree, T.child_list, remake)
     }
   } catch AtRoot {} {
     return :at_root
@@ -173,30 +173,31 @@ fn apply(
   :done
 }
 
-fn expect_same(cursor: Zipper<Tree>, model: Model) {
+fn expect_same<T: TestTree>(cursor: Zipper<T>, model: Model) {
   var rebuilt = List<Tree>()
   root = cursor.tree((node, take children) => {
-    built = rebuild(node, children)
-    rebuilt.push(built)
+    built = node.with_children(children)
+    rebuilt.push(built.plain())
     built
   })
 
-  expect root == model.root and rebuilt == model.waiting.map(path => node_at(model.root, path))
+  expect root.plain() == model.root
+    and rebuilt == model.waiting.map(path => node_at(model.root, path))
   expect cursor.path() == model.path and cursor.depth() == model.path.size
-  expect cursor.focus == node_at(model.root, model.path)
+  expect cursor.focus.plain() == node_at(model.root, model.path)
 }
 
 // Takes a step with both. The cursor first tries it with a `rebuild` that fails on its first call,
 // then with one that fails on its second, and so on until the step goes through.
-fn take_step(edit cursor: Zipper<Tree>, edit model: Model, step: Step, subtree: Tree) {
+fn take_step<T: TestTree>(edit cursor: Zipper<T>, edit model: Model, step: Step, subtree: Tree) {
   before = copy cursor
   (expected, due) = model.take_step(step, subtree)
   var allowed = 0
   loop {
     var rebuilt = List<Tree>()
-    answer = apply(edit cursor, step, subtree, (node, take children) => {
-      built = rebuild(node, children)
-      rebuilt.push(built)
+    answer = apply(edit cursor, step, T.from_plain(subtree), (node, take children) => {
+      built = node.with_children(children)
+      rebuilt.push(built.plain())
       if rebuilt.size > allowed { fail Locked { label: "call {rebuilt.size}" } }
       built
     }) catch failure {
@@ -215,11 +216,12 @@ fn take_step(edit cursor: Zipper<Tree>, edit model: Model, step: Step, subtree: 
 }
 
 // Runs the steps from the node at `start`. Each new subtree has its own labels.
-fn compare(root: Tree, start: [Int], steps: [Step]) {
-  var cursor = Zipper.new(root), model = Model { root, path: start }
-  for index in start { expect cursor.down(children_of, index) }
+fn compare<T: TestTree>(root: Tree, start: [Int], steps: [Step]) {
+  original = T.from_plain(root)
+  var cursor = Zipper.new(original), model = Model { root, path: start }
+  for index in start { expect cursor.down(T.child_list, index) }
 
-  var history = List<(Zipper<Tree>, Model)>()
+  var history = List<(Zipper<T>, Model)>()
   for number, step in steps {
     history.push((cursor, model))
     subtree = Tree { label: "new {number}", children: [Tree { label: "below {number}" }] }
@@ -227,19 +229,29 @@ fn compare(root: Tree, start: [Int], steps: [Step]) {
   }
 
   for (earlier, earlier_model) in history { expect_same(earlier, earlier_model) }
+  expect original.plain() == root
+}
+
+fn compare_both(root: Tree, start: [Int], steps: [Step]) {
+  compare<Tree>(root, start, steps)
+  compare<FrozenTree>(root, start, steps)
 }
 
 const sample = "a(b(c(d(e)) f(g h i)) j k(l(m n)))"
 
 test "any steps from any node agree with the model" (root: Tree, pick: u8, steps: List<Step>) {
+  set_time_limit(120s)
+
   // Generated trees are often tiny, so each run also tries one that has depth.
   for start in [root, tree(sample)] {
     paths = paths_in(start)
-    compare(start, paths[Int(pick) % paths.size], steps)
+    compare_both(start, paths[Int(pick) % paths.size], steps)
   }
 }
 
 test "every three steps from every node of a small tree agree with the model" {
+  set_time_limit(120s)
+
   steps: List<Step> = [
     :down(0),
     :down(1),
@@ -262,7 +274,7 @@ test "every three steps from every node of a small tree agree with the model" {
   for start in paths_in(root) {
     for first in steps {
       for second in steps {
-        for third in steps { compare(root, start, [first, second, third]) }
+        for third in steps { compare_both(root, start, [first, second, third]) }
       }
     }
   }

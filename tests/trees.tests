@@ -1,4 +1,4 @@
-// The tree that most tests use, with a short way to write one.
+// The trees that the tests use, with a short way to write one.
 import scan
 import zipper { Zipper }
 
@@ -8,6 +8,42 @@ pub fn children_of(node: Tree) -> List<Tree> { node.children }
 
 pub fn rebuild(node: Tree, take children: List<Tree>) -> Tree {
   Tree { label: node.label, children }
+}
+
+// The kind of tree that README.md recommends, whose copies share their subtrees.
+pub data FrozenTree { label: Text, children: Frozen<List<FrozenTree>> }
+
+// Lets a test run on both kinds of tree, and compare its results as plain ones.
+pub trait TestTree: Owned + Copy + Equal {
+  from_plain(node: Tree) -> Self
+  plain(self) -> Tree
+  child_list(self) -> List<Self>
+  with_children(self, take children: List<Self>) -> Self
+}
+
+pub Tree is TestTree {
+  fn from_plain(node: Tree) -> Tree { node }
+  fn plain(self) -> Tree { self }
+  fn child_list(self) -> List<Tree> { children_of(self) }
+  fn with_children(self, take children: List<Tree>) -> Tree { rebuild(self, children) }
+}
+
+pub FrozenTree is TestTree {
+  fn from_plain(node: Tree) -> FrozenTree {
+    FrozenTree {
+      label: node.label,
+      children: Frozen.of(node.children.map(child => FrozenTree.from_plain(child))),
+    }
+  }
+
+  fn plain(self) -> Tree {
+    Tree { label: @label, children: @children.map(child => child.plain()) }
+  }
+
+  fn child_list(self) -> List<FrozenTree> { @children.value }
+  fn with_children(self, take children: List<FrozenTree>) -> FrozenTree {
+    FrozenTree { label: @label, children: Frozen.of(children) }
+  }
 }
 
 pub data Locked { label: Text }
