@@ -29,13 +29,6 @@ proof fn spare_height_is_ignored<T: Owned + Copy>(
   } by {
     spare_height_is_ignored(child, height - 1, children_of)
   }
-
-  flat_map_same(
-    children_of(node),
-    child => preorder(child, height, children_of),
-    children_of(node),
-    child => preorder(child, height - 1, children_of),
-  )
 }
 
 proof fn children_come_next<T: Owned + Copy>(node: T, height: Int, children_of: ChildrenOf<T>) {
