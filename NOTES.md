@@ -11,3 +11,4 @@ None. SPEC.md leaves two choices to the builder, and README.md gives both: where
 5. An edit changes just the place that I made it at, and no later move loses it.
 6. A walk that I pause and edit carries on from there, and misses nothing that was still ahead.
 7. If my `rebuild` refuses a node's new children, I get its failure, and the cursor is as it was.
+8. My `rebuild` is only called on the ancestors of an edit, and on a node that I give a child.

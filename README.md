@@ -74,14 +74,30 @@ Removing the root, or giving it a sibling, fails with `AtRoot` and changes nothi
 Stet copies a value with all that it owns, so **keep a large or deep tree's children in a `Frozen`**, as above. Then a walk takes time in proportion to the number of nodes, about 0.1 s for a million, whatever the shape. A plain `List<Node>` gives the same answers, but each step down copies the subtree. That's about 0.4 s for a balanced tree of a million nodes, but it grows with the square of the depth: a chain of 5,000 takes 400 MB.
 
 ## What's proved
-The proofs are checked for the tree in proved.stet, whose nodes have any number of children, and whose `rebuild` refuses some of them. They aren't checked for your own tree and functions.
+The claims are in zipper.stet and laws/, and proved.stet checks them for three trees: one of plain Lists, one with Frozen children, and one that stands for any tree, whose nodes are numbers and whose two functions are unknown. Each has a `rebuild` that may refuse. The proofs don't look at your own functions. They take it that you always pass the same two, and that those return, have no side effects, and give the same answer each time.
+
+For any such functions:
 - Any series of moves without an edit, followed by `to_root`, gives the original tree.
-- An unedited walk from the root visits each node once, in the order of plain recursion, and ends.
-- On any cursor, edited or not, `skip` and `remove_and_skip` go to the first subtree that's still ahead, and keep the rest in order. They return false only if there's none. So does `next`, which puts the focus's children first. What the other edits add to or take from those subtrees is only tested.
+- No move changes what `tree` returns, so none loses an edit. A move only fails if `tree` would.
+- An unedited walk from the root of a finite tree visits each node once, in the order of plain recursion, and ends. A walk that resumes after edits visits the focus's subtree and then each subtree that's still ahead in the same way, unless `rebuild` refuses a node.
+- `skip` and `remove_and_skip` go to the first subtree that's still ahead, and keep the rest in order. They return false only if there's none. So does `next`, which puts the focus's children first.
+- `insert_right` puts its subtree first among those that are ahead, and a `remove` that lands on the right moves to the first of them. Apart from that, `replace`, `remove` and the calls that add a node leave them as they were.
+- `down`, `up`, `left`, `right`, `to_root` and each edit but `remove_and_skip` leave the cursor at the path that the tables above give.
 - A move that returns false, and any call that fails, leaves the cursor exactly as it was.
+- Only the ancestors of an edit, and a node that's given a child, are ever rebuilt.
 - No index in the package goes out of range, and none of its arithmetic overflows.
+
+The rest also needs an ordinary `rebuild`: the node that it returns has just the children that it was given, and rebuilding that node gives the same answer as rebuilding the original would. One that sorts the children, or puts an only child in its parent's place, isn't ordinary. It holds whenever `tree` would succeed before the call:
+- Each edit does to the whole tree what plain recursion down the cursor's path would, and fails only if that would. Every other branch stays as it was.
+- The focus is the subtree that the whole tree has at `path()`, and the subtrees that are ahead are the later siblings of the focus and of its ancestors. `right` moves, and `remove` lands on the right, exactly when that tree has a next sibling there.
 
 That an edit can't disturb the original tree or an earlier cursor follows from the language, in which each variable has its own value. It's tested too.
 
 ## What's only tested
-What each edit does to the whole tree, that later moves keep it, and where `up`, `left`, `right` and the edits leave the cursor, are compared with a simple model, on generated trees and steps. test/large.stet walks and edits wide, deep and balanced trees of a million nodes.
+- Where `remove_and_skip` lands when it returns false.
+- That the failure you get is the one that `rebuild` gave.
+- That an edit's ancestors are each rebuilt once, and only when the cursor climbs out of them or you ask for the tree.
+- What an edit does to the whole tree while `rebuild` would refuse it, as between removing one operand and inserting another, or when `rebuild` isn't ordinary. Each of these has one example.
+- The costs. test/large.stet walks and edits wide, deep and balanced trees of a million nodes, but sets no limit on their time or memory.
+
+The first three are checked against a simple model, which also checks every call's answer, path and tree. It runs on generated trees and steps, with plain and with Frozen children, and makes each call of `rebuild` fail in turn.
