@@ -14,6 +14,16 @@ test "no rule matches any part of a simplified formula" (formula: Formula) {
   expect is_simplest(simplified(formula))
 }
 
+// Simplifies by plain recursion, with no cursor.
+fn recursively_simplified(formula: Formula) -> Formula {
+  operation = with_operands(formula, operands_of(formula).map(recursively_simplified))
+  if rewritten(operation) is some(simpler) { recursively_simplified(simpler) } else { operation }
+}
+
+test "the cursor gives the formula that plain recursion would" (formula: Formula) {
+  expect simplified(formula) == recursively_simplified(formula)
+}
+
 test "a sum that has lost an operand can be mended before the cursor leaves it" {
   var cursor = Zipper.new(sum(:variable("x"), :variable("y")))
   expect cursor.down(operands_of)
