@@ -24,6 +24,16 @@ test "the cursor gives the formula that plain recursion would" (formula: Formula
   expect simplified(formula) == recursively_simplified(formula)
 }
 
+test "a sum of 50,000 terms that each need a rewrite is simplified" {
+  var formula = Formula.variable("x"), expected = Formula.variable("x")
+  for _ in 0..50_000 {
+    formula = sum(formula, product(:number(1), :variable("y")))
+    expected = sum(expected, :variable("y"))
+  }
+
+  expect simplified(formula) == expected
+}
+
 test "a sum that has lost an operand can be mended before the cursor leaves it" {
   var cursor = Zipper.new(sum(:variable("x"), :variable("y")))
   expect cursor.down(operands_of)
