@@ -52,7 +52,18 @@ fn rewritten(formula: Formula) -> Formula? {
   }
 }
 
+// How many numbers, variables and operations a formula has.
+spec fn part_count(formula: Formula) -> Int {
+  match formula {
+    :number(_) | :variable(_) => 1
+    :sum(a, b) | :product(a, b) => 1 + part_count(a) + part_count(b)
+  }
+}
+
 fn simplified(formula: Formula) -> Formula {
+  // The rules are tried at most once for each part, so no shape of formula is slow.
+  tested claim rewritten.calls.size <= part_count(formula)
+
   var cursor = Zipper.new(formula)
   loop {
     if rewritten(cursor.focus) is some(simpler) {
