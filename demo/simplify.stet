@@ -60,17 +60,19 @@ spec fn part_count(formula: Formula) -> Int {
   }
 }
 
+// Rewrites each operation after its operands. A rule gives a number or one of those operands, so
+// its answer needs no second look.
 fn simplified(formula: Formula) -> Formula {
   // The rules are tried at most once for each part, so no shape of formula is slow.
   tested claim rewritten.calls.size <= part_count(formula)
 
   var cursor = Zipper.new(formula)
   loop {
-    if rewritten(cursor.focus) is some(simpler) {
-      cursor.replace(simpler)
-      _ = cursor.up(with_operands)  // A rule may match the parent now.
-    } else if not cursor.next(operands_of, with_operands) {
-      return cursor.tree(with_operands)
+    while cursor.down(operands_of) {}
+    loop {
+      if rewritten(cursor.focus) is some(simpler) { cursor.replace(simpler) }
+      if cursor.right() { break }
+      if not cursor.up(with_operands) { return cursor.focus }
     }
   }
 }
