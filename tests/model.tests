@@ -56,9 +56,9 @@ fn ancestors_of(path: [Int]) -> List<List<Int>> {
   List.filled_by(path.size, depth => copy path[..depth]).reversed()
 }
 
-// Takes a step, and also returns the nodes that it should rebuild: one that's given a child, and
-// then each ancestor of an edit that the cursor is no longer below.
-fn Model.take_step(edit self, step: Step, subtree: Tree) -> (Answer, List<Tree>) {
+// Takes a step, and also returns the paths of the nodes that it should rebuild: one that's given a
+// child, and then each ancestor of an edit that the cursor is no longer below.
+fn Model.take_step(edit self, step: Step, subtree: Tree) -> (Answer, List<List<Int>>) {
   start = copy @path
   answer = @apply(step, subtree)
   if step is not (:down(_) | :up | :to_root | :left | :right | :next | :skip) {
@@ -69,7 +69,7 @@ fn Model.take_step(edit self, step: Step, subtree: Tree) -> (Answer, List<Tree>)
   var due = @waiting.filter(path => not above.has(path))
   if step is :prepend_child | :append_child { due.insert(0, start) }
   @waiting.retain(path => above.has(path))
-  (answer, due.map(path => node_at(@root, path)))
+  (answer, due)
 }
 
 fn Model.go_to(edit self, path: [Int]) -> Bool {
@@ -191,7 +191,8 @@ fn expect_same<T: TestTree>(cursor: Zipper<T>, model: Model) {
 // then with one that fails on its second, and so on until the step goes through.
 fn take_step<T: TestTree>(edit cursor: Zipper<T>, edit model: Model, step: Step, subtree: Tree) {
   before = copy cursor
-  (expected, due) = model.take_step(step, subtree)
+  (expected, due_paths) = model.take_step(step, subtree)
+  due = due_paths.map(path => node_at(model.root, path))
   var allowed = 0
   loop {
     var rebuilt = List<Tree>()
@@ -215,7 +216,12 @@ fn take_step<T: TestTree>(edit cursor: Zipper<T>, edit model: Model, step: Step,
   }
 }
 
-// Runs the steps from the node at `start`. Each new subtree has its own labels.
+// Each new subtree has its own labels.
+fn subtree_for(number: Int) -> Tree {
+  Tree { label: "new {number}", children: [Tree { label: "below {number}" }] }
+}
+
+// Runs the steps from the node at `start`.
 fn compare<T: TestTree>(root: Tree, start: [Int], steps: [Step]) {
   original = T.from_plain(root)
   var cursor = Zipper.new(original), model = Model { root, path: start }
@@ -224,8 +230,7 @@ fn compare<T: TestTree>(root: Tree, start: [Int], steps: [Step]) {
   var history = List<(Zipper<T>, Model)>()
   for number, step in steps {
     history.push((cursor, model))
-    subtree = Tree { label: "new {number}", children: [Tree { label: "below {number}" }] }
-    take_step(edit cursor, edit model, step, subtree)
+    take_step(edit cursor, edit model, step, subtree_for(number))
   }
 
   for (earlier, earlier_model) in history { expect_same(earlier, earlier_model) }
@@ -249,32 +254,118 @@ test "any steps from any node agree with the model" (root: Tree, pick: u8, steps
   }
 }
 
+const all_steps: List<Step> = [
+  :down(0),
+  :down(1),
+  :up,
+  :to_root,
+  :left,
+  :right,
+  :next,
+  :skip,
+  :replace,
+  :insert_left,
+  :insert_right,
+  :prepend_child,
+  :append_child,
+  :remove,
+  :remove_and_skip,
+]
+
 test "every three steps from every node of a small tree agree with the model" {
   set_time_limit(120s)
 
-  steps: List<Step> = [
-    :down(0),
-    :down(1),
-    :up,
-    :to_root,
-    :left,
-    :right,
-    :next,
-    :skip,
-    :replace,
-    :insert_left,
-    :insert_right,
-    :prepend_child,
-    :append_child,
-    :remove,
-    :remove_and_skip,
-  ]
-
   root = tree("a(b(c(d) e(f g)) h)")
   for start in paths_in(root) {
-    for first in steps {
-      for second in steps {
-        for third in steps { compare_both(root, start, [first, second, third]) }
+    for first in all_steps {
+      for second in all_steps {
+        for third in all_steps { compare_both(root, start, [first, second, third]) }
+      }
+    }
+  }
+}
+
+// The kinds of `rebuild` that the proofs about the whole tree leave out. With :needs_two, a
+// tree of operations is refused from when one loses an operand until it's given another.
+type Quirk = sorts | collapses | needs_two
+
+fn rebuild_with(quirk: Quirk, node: Tree, take children: List<Tree>) -> Tree {
+  match quirk {
+    :sorts => children.sort_by(child => child.label[..])
+    :collapses => if children is [only] { return only }
+    :needs_two => if children.size != 2 { fail Locked { label: node.label } }
+  }
+
+  Tree { label: node.label, children }
+}
+
+// Rebuilds the nodes at these paths in turn. Returns none if one is refused.
+fn rebuilt_at(take root: Tree, paths: [List<Int>], quirk: Quirk) -> Tree? {
+  for path in paths {
+    node = node_at(root, path)
+    built = rebuild_with(quirk, node, node.children) catch _ { return none }
+    change_at(edit root, path, place => place = built)
+  }
+
+  root
+}
+
+fn compare_with_quirk(quirk: Quirk, root: Tree, start: [Int], steps: [Step]) {
+  var cursor = Zipper.new(root), model = Model { root, path: start }
+  for index in start { expect cursor.down(Tree.child_list, index) }
+
+  for number, step in steps {
+    subtree = subtree_for(number)
+    answer = some(apply(edit cursor, step, subtree, (node, take children) => {
+      rebuild_with(quirk, node, children)
+    })) catch _ {
+      none
+    }
+
+    var after = copy model
+    (expected, due) = after.take_step(step, subtree)
+    if rebuilt_at(after.root, due, quirk) is some(changed) {
+      expect answer == expected
+      model = Model { ..after, root: changed }
+    } else {
+      expect answer is none
+    }
+
+    whole = some(cursor.tree((node, take children) => {
+      rebuild_with(quirk, node, children)
+    })) catch _ {
+      none
+    }
+
+    expect whole == rebuilt_at(model.root, model.waiting, quirk)
+    expect cursor.path() == model.path and cursor.focus == node_at(model.root, model.path)
+  }
+}
+
+const binary_sample = "a(h(g(j i) f) b(e c))"
+
+test "any steps agree with the model if rebuild reshapes or refuses" (
+  quirk: Quirk,
+  pick: u8,
+  steps: List<Step>,
+) {
+  for root in [tree(sample), tree(binary_sample)] {
+    paths = paths_in(root)
+    compare_with_quirk(quirk, root, paths[Int(pick) % paths.size], steps)
+  }
+}
+
+test "every three steps agree with the model if rebuild reshapes or refuses" {
+  set_time_limit(120s)
+
+  quirk = each(Quirk.all)
+  root = tree(binary_sample)
+  for start in paths_in(root) {
+    for first in all_steps {
+      for second in all_steps {
+        for third in all_steps {
+          compare_with_quirk(quirk, root, start, [first, second, third])
+        }
       }
     }
   }
