@@ -82,7 +82,7 @@ For any such functions:
 - An unedited walk from the root of a finite tree visits each node once, in the order of plain recursion, and ends. A walk that resumes after edits visits the focus's subtree and then each subtree that's still ahead in the same way, unless `rebuild` refuses a node.
 - `skip` and `remove_and_skip` go to the first subtree that's still ahead, and keep the rest in order. They return false only if there's none. So does `next`, which puts the focus's children first.
 - `insert_right` puts its subtree first among those that are ahead, and a `remove` that lands on the right moves to the first of them. Apart from that, `replace`, `remove` and the calls that add a node leave them as they were.
-- `down`, `up`, `left`, `right`, `to_root` and each edit but `remove_and_skip` leave the cursor at the path that the tables above give.
+- `down`, `up`, `left`, `right`, `to_root` and each edit but `remove_and_skip` leave the cursor at the path that the tables above give. So does a `remove_and_skip` that returns false.
 - A move that returns false, and any call that fails, leaves the cursor exactly as it was.
 - Only the ancestors of an edit, and a node that's given a child, are ever rebuilt.
 - No index in the package goes out of range, and none of its arithmetic overflows.
@@ -94,10 +94,9 @@ The rest also needs an ordinary `rebuild`: the node that it returns has just the
 That an edit can't disturb the original tree or an earlier cursor follows from the language, in which each variable has its own value. It's tested too.
 
 ## What's only tested
-- Where `remove_and_skip` lands when it returns false.
 - That the failure you get is the one that `rebuild` gave.
 - That an edit's ancestors are each rebuilt once, and only when the cursor climbs out of them or you ask for the tree.
-- What an edit does to the whole tree while `rebuild` would refuse it, as between removing one operand and inserting another, or when `rebuild` isn't ordinary. Each of these has one example.
+- What an edit does to the whole tree while `rebuild` would refuse it, as between removing one operand and inserting another, or when `rebuild` isn't ordinary.
 - The costs. test/large.stet walks and edits wide, deep and balanced trees of a million nodes, but sets no limit on their time or memory.
 
-The first three are checked against a simple model, which also checks every call's answer, path and tree. It runs on generated trees and steps, with plain and with Frozen children, and makes each call of `rebuild` fail in turn.
+The first three are checked against a simple model, which also checks every call's answer, path and tree. It runs on generated trees and steps, with plain and with Frozen children, and makes each call of `rebuild` fail in turn. It also runs with a `rebuild` that sorts the children, one that puts an only child in its parent's place, and one that refuses any node without exactly two.

@@ -292,6 +292,14 @@ pub fn Zipper.remove_and_skip<T: Owned + Copy, E>(edit self, rebuild: Rebuild<T,
     identical(if result { [@focus] + @ahead() } else { [] }, (old self).ahead())
   }
 
+  claim if succeeds and not result {
+    if (old @path()).last() != 0 {
+      @path() == sibling_path(old @path(), -1)
+    } else {
+      @path() == parent_path(old @path())
+    }
+  }
+
   claim identical(if succeeds { @whole(rebuild) } else { none }, (old self).without_focus(rebuild))
 
   if @nearest_fork() is some(fork) and fork < @levels.size - 1 {
