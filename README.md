@@ -1,7 +1,7 @@
 # zipper
 A cursor for navigating, editing and walking any tree that you can take apart and rebuild. It remembers the way back to the root, and never changes the original tree. It's a plain value, so you can keep a copy for undo, or pause a walk, make an edit and resume.
 
-Add it with `stet add DIR local/zipper`, where DIR is this folder. Then write two functions for your tree: one that lists a node's children, and one that rebuilds a node with new children.
+Add it with `stet add DIR local/zipper`, where DIR is this folder. Then write two functions for your tree: one that lists a node's children, and one that rebuilds a node with new children. A node has to be copyable and own its data, so it can hold a `Text` or an offset into your source, but not a `Str`.
 
 ```stet
 import local/zipper { Zipper }
@@ -64,12 +64,16 @@ Removing the root, or giving it a sibling, fails with `AtRoot` and changes nothi
 | `remove(rebuild)` | Lands on the next sibling, or else the previous one, or else the parent. The result has the removed `subtree`, and a `landing` of `:right`, `:left` or `:parent`. |
 | `remove_and_skip(rebuild)` | Goes where `skip` would have. If there's no such node, it still removes the focus, lands as `remove` does, and returns false. |
 
-**Walks.** A walk has no state but the cursor's position. It visits what you add below or after the focus, and not what you add before it. After a `replace`, `next` goes into the new subtree and `skip` passes over it. To remove during a walk, call `remove_and_skip` in place of `next`, since `remove` may land on a node that was already visited. A walk runs to the end of the whole tree, so to walk just one subtree, make a new cursor on it.
+**Walks.** A walk has no state but the cursor's position. It visits what you add below or after the focus, and not what you add before it. After a `replace`, `next` goes into the new subtree and `skip` passes over it. To remove during a walk, call `remove_and_skip` in place of `next`, since `remove` may land on a node that was already visited. Stop once it returns false, because a `next` after that may visit nodes again. A walk runs to the end of the whole tree, so to walk just one subtree, make a new cursor on it.
 
-**Nodes with a fixed number of children.** Have `rebuild` fail if a node can't hold the children that it's given, as demo/simplify.stet does. You get that failure from the call that needed the node, and the cursor is as it was before that call. A parent is usually only rebuilt when you climb to it or ask for the tree, so you can remove one operand and insert another in between. Only the ancestors of an edit, and a node that's given a child, are ever rebuilt.
+**Nodes with a fixed number of children.** Have `rebuild` fail if a node can't hold the children that it's given, as demo/simplify.stet does. You get that failure from the call that needed the node, and the cursor is as it was before that call. A parent is usually only rebuilt when you climb to it or ask for the tree, so you can remove one operand and insert another in between. Removing an only child rebuilds its parent at once, so `replace` that one instead. Only the ancestors of an edit, and a node that's given a child, are ever rebuilt.
 
 ## What it costs
 `left`, `right`, `replace` and inserting a sibling take constant time (amortized). Going down lists one node's children, and going up rebuilds one node if there's an edit below it. Nothing recurses, so there's no limit on depth. Copying a cursor copies the focus, its ancestors and all of their children.
+
+Two things are slow if you repeat them:
+- `append_child` and `prepend_child` list and rebuild all of the focus's children, so 40,000 calls on one node take about 4 s. To add many, go down to a child and call `insert_left` or `insert_right`, which add a million in about 0.1 s.
+- `path`, and a step that finds that the walk is over, take time in proportion to the depth.
 
 Stet copies a value with all that it owns, so **keep a large or deep tree's children in a `Frozen`**, as above. Then a walk takes time in proportion to the number of nodes, about 0.1 s for a million, whatever the shape. A plain `List<Node>` gives the same answers, but each step down copies the subtree. That's about 0.4 s for a balanced tree of a million nodes, but it grows with the square of the depth: a chain of 5,000 takes 400 MB.
 
