@@ -51,6 +51,7 @@ An impossible move returns false, and changes nothing.
 | `up(rebuild)` | The parent. |
 | `left()`, `right()` | The previous or the next sibling. |
 | `to_root(rebuild)` | The root. It's never impossible, so it returns nothing. |
+| `go_to(path, children_of, rebuild)` | The node at a path from the root, in the tree with every edit so far. `[]` is the root. If there's no such node, nothing is rebuilt. |
 | `next(children_of, rebuild)` | The next node of a depth-first walk, in which a node comes before its children. |
 | `skip(rebuild)` | The next node of that walk that isn't below the focus. |
 

@@ -137,6 +137,29 @@ pub fn Zipper.right(edit self) -> Bool {
   true
 }
 
+// Moves to the node at a path from the root. Returns false if there's no such node.
+pub fn Zipper.go_to<T: Owned + Copy, E>(
+  edit self,
+  path: [Int],
+  children_of: ChildrenOf<T>,
+  rebuild: Rebuild<T, E>,
+) -> Bool fails E {
+  fork = @shared_depth(path)
+  if fork == path.size {
+    @climb_to(fork, rebuild)
+  } else if fork == @levels.size {
+    @enter(descend(@focus, path[fork..], children_of) else return false)
+  } else {
+    // The node is found first, so that a path that leads nowhere rebuilds nothing.
+    branch = @levels[fork].branch(path[fork..], children_of) else return false
+    @climb_to(fork + 1, rebuild)
+    @step_to(path[fork])
+    @enter(branch)
+  }
+
+  true
+}
+
 // Puts another subtree in the place of the focus, and stays on it.
 pub fn Zipper.replace(edit self, take subtree: T) {
   claim identical(@focus, subtree) and identical(@ahead(), (old self).ahead())
@@ -330,6 +353,24 @@ fn Zipper.climb_to<T: Owned + Copy, E>(edit self, depth: Size, rebuild: Rebuild<
   }
 }
 
+// Moves sideways to the sibling at `index`.
+fn Zipper.step_to(edit self, index: Int) {
+  edit level = @levels.last() else return
+  while level.left.size < index and level.right.pop() is some(sibling) {
+    level.left.push(replace(edit @focus, sibling))
+  }
+
+  while level.left.size > index and level.left.pop() is some(sibling) {
+    level.right.push(replace(edit @focus, sibling))
+  }
+}
+
+// Moves down to the place of an unedited cursor whose root is the focus.
+fn Zipper.enter(edit self, take branch: Zipper<T>) {
+  @levels.append(branch.levels)
+  @focus = branch.focus
+}
+
 // Puts a subtree in the place of the ancestor at `depth`, and moves to it.
 fn Zipper.replace_ancestor(edit self, depth: Size, take subtree: T) {
   require depth < @levels.size
@@ -354,6 +395,16 @@ fn Zipper.nearest_fork(self) -> Size? {
   @levels.find_last_where(level => not level.right.is_empty())
 }
 
+// The depth of the last node that's on both this path and the cursor's own.
+fn Zipper.shared_depth(self, path: [Int]) -> Size {
+  var depth = 0
+  while depth < min(path.size, @levels.size) and path[depth] == @levels[depth].left.size {
+    depth += 1
+  }
+
+  depth
+}
+
 // The node at `depth` on the way to the focus, which is up to date unless its level is stale.
 fn Zipper.stored_node(self, depth: Size) -> read T {
   require depth <= @levels.size
@@ -367,6 +418,28 @@ fn Level.around(self, take child: T) -> List<T> {
   children.push(child)
   children.append(@right.reversed())
   children
+}
+
+// Follows a path from the level's parent into one of the siblings, and returns a cursor whose root
+// is that sibling. It's none if there's no such sibling, or no such node in it.
+fn Level.branch(self, path: [Int], children_of: ChildrenOf<T>) -> Zipper<T>? {
+  index = try path.first()
+  if index < 0 { return none }
+  sibling = if index < @left.size { @left[index] } else { try @right.get(@last_index() - index) }
+  descend(sibling, path[1..], children_of)
+}
+
+// The index of the parent's last child.
+fn Level.last_index(self) -> Int { @left.size + @right.size }
+
+// Returns a cursor on the node at a path in a tree, if there is one.
+fn descend<T: Owned + Copy>(take root: T, path: [Int], children_of: ChildrenOf<T>) -> Zipper<T>? {
+  var cursor = Zipper.new(root)
+  for index in path {
+    if not cursor.down(children_of, index) { return none }
+  }
+
+  cursor
 }
 
 // Rebuilds each level's parent around a subtree, innermost first, and returns the outermost. This

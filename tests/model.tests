@@ -4,10 +4,15 @@ import ./trees { FrozenTree, Locked, TestTree, Tree, tree }
 
 type Index = Int where -1 <= it <= 3
 
+// Any node's path, by its place in a walk, and then perhaps one more index. Most such paths exist,
+// where few generated lists would.
+data Target { node: u8, child: Index? = none }
+
 type Step =
   | down(Index)
   | up
   | to_root
+  | go_to(Target)
   | left
   | right
   | next
@@ -49,6 +54,12 @@ fn paths_in(node: Tree) -> List<List<Int>> {
   paths
 }
 
+fn Target.path_in(self, root: Tree) -> List<Int> {
+  paths = paths_in(root)
+  path = paths[Int(@node) % paths.size]
+  if @child is some(index) { path + [index] } else { path }
+}
+
 fn is_within(path: [Int], top: [Int]) -> Bool { path.first_items(top.size) == top }
 
 // Innermost first.
@@ -61,7 +72,7 @@ fn ancestors_of(path: [Int]) -> List<List<Int>> {
 fn Model.take_step(edit self, step: Step, subtree: Tree) -> (Answer, List<List<Int>>) {
   start = copy @path
   answer = @apply(step, subtree)
-  if step is not (:down(_) | :up | :to_root | :left | :right | :next | :skip) {
+  if step is not (:down(_) | :up | :to_root | :go_to(_) | :left | :right | :next | :skip) {
     @waiting = ancestors_of(start)
   }
 
@@ -88,6 +99,7 @@ fn Model.apply(edit self, step: Step, subtree: Tree) -> Answer {
   here = copy @path
   match step {
     :down(index) => return :moved(@go_to(here + [index]))
+    :go_to(target) => return :moved(@go_to(target.path_in(@root)))
     :next => return :moved(@go_to_first(path => path > here))
     :skip => return :moved(@go_to_first(path => path > here and not is_within(path, here)))
     :to_root => @path = []
@@ -140,8 +152,10 @@ fn Model.remove(edit self, parent: [Int], index: Int) -> Answer {
   :removed(removed, :parent)
 }
 
+// `root` is the model's tree before the step, which gives a Target its path.
 fn apply<T: TestTree>(
   edit cursor: Zipper<T>,
+  root: Tree,
   step: Step,
   subtree: T,
   remake: fn(T, take List<T>) -> T fails Locked,
@@ -150,6 +164,7 @@ fn apply<T: TestTree>(
     match step {
       :down(index) => return :moved(cursor.down(T.child_list, index))
       :up => return :moved(cursor.up(remake))
+      :go_to(target) => return :moved(cursor.go_to(target.path_in(root), T.child_list, remake))
       :left => return :moved(cursor.left())
       :right => return :moved(cursor.right())
       :next => return :moved(cursor.next(T.child_list, remake))
@@ -191,12 +206,13 @@ fn expect_same<T: TestTree>(cursor: Zipper<T>, model: Model) {
 // then with one that fails on its second, and so on until the step goes through.
 fn take_step<T: TestTree>(edit cursor: Zipper<T>, edit model: Model, step: Step, subtree: Tree) {
   before = copy cursor
+  root = copy model.root
   (expected, due_paths) = model.take_step(step, subtree)
   due = due_paths.map(path => node_at(model.root, path))
   var allowed = 0
   loop {
     var rebuilt = List<Tree>()
-    answer = apply(edit cursor, step, T.from_plain(subtree), (node, take children) => {
+    answer = apply(edit cursor, root, step, T.from_plain(subtree), (node, take children) => {
       built = node.with_children(children)
       rebuilt.push(built.plain())
       if rebuilt.size > allowed { fail Locked { label: "call {rebuilt.size}" } }
@@ -316,7 +332,7 @@ fn compare_with_quirk(quirk: Quirk, root: Tree, start: [Int], steps: [Step]) {
 
   for number, step in steps {
     subtree = subtree_for(number)
-    answer = some(apply(edit cursor, step, subtree, (node, take children) => {
+    answer = some(apply(edit cursor, model.root, step, subtree, (node, take children) => {
       rebuild_with(quirk, node, children)
     })) catch _ {
       none
@@ -366,6 +382,35 @@ test "every three steps agree with the model if rebuild reshapes or refuses" {
         for third in all_steps {
           compare_with_quirk(quirk, root, start, [first, second, third])
         }
+      }
+    }
+  }
+}
+
+// Runs the steps from every node of a small tree, with each kind of tree and of `rebuild`.
+fn compare_everywhere(steps: [Step]) {
+  root = tree("a(e(g f) b(d c))")
+  for start in paths_in(root) {
+    compare_both(root, start, steps)
+    for quirk in Quirk.all { compare_with_quirk(quirk, root, start, steps) }
+  }
+}
+
+// Between them, these leave none, some or all of the ancestors waiting, and some of those refused.
+const preludes: List<List<Step>> = [
+  [],
+  [:replace],
+  [:replace, :down(0)],
+  [:insert_left],
+  [:insert_right, :left, :down(1)],
+  [:remove],
+]
+
+test "a jump from any node to any path agrees with the model" {
+  for prelude in preludes {
+    for node in 0..9 {
+      for child in [none, some(-1), some(0), some(2), some(3)] {
+        compare_everywhere(prelude + [:go_to(Target { node: u8(node), child }), :up])
       }
     }
   }

@@ -1,5 +1,5 @@
 import zipper { Zipper }
-import ./trees { children_of, cursor_at, rebuild, tree }
+import ./trees { children_of, cursor_at, rebuild, refuse, tree }
 
 test "a cursor moves down, sideways and back up" {
   var cursor = Zipper.new(tree("a(b(c d) e)"))
@@ -38,4 +38,45 @@ test "there's no child at an index that's out of range" {
   var cursor = copy start
   expect not cursor.down(children_of, each(Int.min_value(), -1, 2, Int.max_value()))
   expect cursor == start
+}
+
+test "a cursor goes to a path from anywhere" {
+  var cursor = cursor_at("r(a(x y) b c(z))", [0, 0])
+  expect cursor.go_to([0, 0], children_of, rebuild) and cursor.focus == tree("x")
+  expect cursor.go_to([2, 0], children_of, rebuild) and cursor.focus == tree("z")
+  expect cursor.go_to([], children_of, rebuild) and cursor.focus == tree("r(a(x y) b c(z))")
+  expect cursor.go_to([0, 1], children_of, rebuild) and cursor.focus == tree("y")
+  expect cursor.path() == [0, 1]
+}
+
+const paths_to_nowhere: List<List<Int>> = [
+  [1, 0],
+  [3],
+  [-1],
+  [0, 0, 0],
+  [Int.min_value()],
+  [0, Int.max_value()],
+]
+
+test "a path that leads nowhere changes nothing, and rebuilds nothing" {
+  var cursor = cursor_at("r(a(x y) b c(z))", [0, 0])
+  if each(false, true) { cursor.replace(tree("w")) }
+  before = copy cursor
+  for path in paths_to_nowhere {
+    expect not cursor.go_to(path, children_of, refuse) and cursor == before
+  }
+}
+
+test "a jump sees earlier edits, and only rebuilds the ancestors that it climbs out of" {
+  var cursor = cursor_at("r(a(b(c) d))", [0, 0]), rebuilt = List<Text>()
+  cursor.insert_right(tree("x(y)"))
+  expect cursor.down(children_of)
+  cursor.replace(tree("z"))
+  expect cursor.go_to([0, 1, 0], children_of, (node, take children) => {
+    rebuilt.push(node.label)
+    rebuild(node, children)
+  })
+
+  expect cursor.focus == tree("y") and rebuilt == ["b"]
+  expect cursor.tree(rebuild) == tree("r(a(b(z) x(y) d))")
 }

@@ -54,6 +54,9 @@ pub fn rebuild_unlocked(node: Tree, take children: List<Tree>) -> Tree {
   rebuild(node, children)
 }
 
+// Refuses every node, for a call that mustn't rebuild any.
+pub fn refuse(node: Tree, take _children: List<Tree>) -> Tree { fail Locked { label: node.label } }
+
 // The subtrees in the order that plain recursion visits them.
 pub fn preorder(node: Tree) -> List<Tree> { [node] + node.children.flat_map(preorder) }
 
