@@ -339,6 +339,92 @@ pub fn Zipper.remove_and_skip<T: Owned + Copy, E>(edit self, rebuild: Rebuild<T,
   @remove(rebuild).landing is :right
 }
 
+// Moves the focus and all that's below it to a gap among the children of the node at `parent`, and
+// stays on it. Both are read before the move, and gap 0 is before the first child. Returns false if
+// there's no such gap, or it's inside the focus or next to it.
+//
+// Like each rearrangement, this fails at once unless `rebuild` accepts the whole resulting tree.
+pub fn Zipper.move_to<T: Owned + Copy, E>(
+  edit self,
+  parent: [Int],
+  gap: Int,
+  children_of: ChildrenOf<T>,
+  rebuild: Rebuild<T, E>,
+) -> Bool fails E {
+  fork = @shared_depth(parent)
+  if fork == @levels.size { return false }
+  if fork == parent.size { return @move_to_ancestor(fork, gap, rebuild) }
+
+  branch = @levels[fork].branch(parent[fork..], children_of) else return false
+  children = children_of(branch.focus)
+  if gap < 0 or gap > children.size { return false }
+
+  var below = take branch.levels
+  below.push(Level.at_gap(branch.focus, children, gap))
+  @relocate(fork, parent[fork], below, rebuild)
+  true
+}
+
+// Moves the focus to a gap among the children of its ancestor at `depth`. Returns false if there's
+// no such gap, or it's next to the focus.
+fn Zipper.move_to_ancestor<T: Owned + Copy, E>(
+  edit self,
+  depth: Size,
+  gap: Int,
+  rebuild: Rebuild<T, E>,
+) -> Bool fails E {
+  require depth < @levels.size
+
+  index = @levels[depth].left.size
+  if gap < 0 or gap > @levels[depth].last_index() + 1 { return false }
+  if depth == @levels.size - 1 and index <= gap <= index + 1 { return false }
+  @relocate(depth, gap, [], rebuild)
+  true
+}
+
+// Moves the focus to a new place under its ancestor at `fork`. If `below` is empty, that's the
+// ancestor's gap at `index`. Otherwise it's in the child at `index`, where those levels lead.
+fn Zipper.relocate<T: Owned + Copy, E>(
+  edit self,
+  fork: Size,
+  index: Int,
+  take below: List<Level<T>>,
+  rebuild: Rebuild<T, E>,
+) fails E {
+  require fork < @levels.size
+
+  children = @children_without_focus(fork, rebuild)
+  is_shifted = fork == @levels.size - 1 and index > @levels[fork].left.size
+  var level =
+    Level.at_gap(@levels[fork].parent, children, if is_shifted { index - 1 } else { index })
+  if not below.is_empty() { _ = level.right.pop() }
+  below.insert(0, level)
+
+  // This only asks whether `rebuild` accepts the new ancestors. It may sort or collapse them, and
+  // then the focus couldn't be found in what it returns, so they stay stale, as after an edit.
+  _ = enclose(@levels[..fork], enclose(below, @focus, rebuild), rebuild)
+
+  @levels.truncate(fork)
+  @levels.append(below)
+  @stale = @levels.size
+}
+
+// The children that the ancestor at `depth` would have if the focus were taken out of the tree.
+fn Zipper.children_without_focus<T: Owned + Copy, E>(
+  self,
+  depth: Size,
+  rebuild: Rebuild<T, E>,
+) -> List<T> fails E {
+  require depth < @levels.size
+
+  last = @levels.size - 1
+  siblings = @levels[last].left + @levels[last].right.reversed()
+  if depth == last { return siblings }
+
+  parent = rebuild(@levels[last].parent, siblings)
+  @levels[depth].around(enclose(@levels[depth + 1..last], parent, rebuild))
+}
+
 // Moves to the ancestor at `depth`, or stays if that's the focus's own depth.
 fn Zipper.climb_to<T: Owned + Copy, E>(edit self, depth: Size, rebuild: Rebuild<T, E>) fails E {
   require depth <= @levels.size
@@ -410,6 +496,15 @@ fn Zipper.stored_node(self, depth: Size) -> read T {
   require depth <= @levels.size
 
   if depth == @levels.size { @focus } else { @levels[depth].parent }
+}
+
+// Returns the level for a new child that goes in a gap among these children.
+fn Level.at_gap(take parent: T, take children: List<T>, gap: Int) -> Level<T> {
+  require 0 <= gap <= children.size
+
+  var right = children.split_off(gap)
+  right.reverse()
+  Level { parent, left: children, right }
 }
 
 // All of the level's children from left to right, with `child` between the siblings.

@@ -1,0 +1,123 @@
+import zipper { Zipper }
+import ./trees { Locked, Tree, children_of, cursor_at, preorder, rebuild, refuse, tree }
+
+const sample = "r(a(x y) b c(z))"
+
+// Checks the whole tree, and that the cursor is on this subtree at this path.
+fn expect_at(cursor: Zipper<Tree>, whole: Str, focus: Str, path: [Int]) {
+  expect cursor.tree(rebuild) == tree(whole)
+  expect cursor.focus == tree(focus) and cursor.path() == path
+}
+
+fn moved(start: [Int], parent: [Int], gap: Int) -> Zipper<Tree> {
+  var cursor = cursor_at(sample, start)
+  expect cursor.move_to(parent, gap, children_of, rebuild)
+  cursor
+}
+
+test "a destination is read with the focus still in the tree" {
+  expect_at(moved([0], [2], 1), "r(b c(z a(x y)))", "a(x y)", [1, 1])
+  expect_at(moved([0], [], 2), "r(b a(x y) c(z))", "a(x y)", [1])
+  expect_at(moved([0], [], 3), "r(b c(z) a(x y))", "a(x y)", [2])
+  expect_at(moved([2, 0], [], 0), "r(z a(x y) b c)", "z", [0])
+}
+
+const impossible_for_a: List<(List<Int>, Int)> = [
+  ([0], 0),
+  ([0, 1], 0),
+  ([], -1),
+  ([], 0),
+  ([], 1),
+  ([], 4),
+  ([5], 0),
+  ([-1], 0),
+  ([2], -1),
+  ([2], 2),
+  ([2, 1], 0),
+  ([], Int.max_value()),
+  ([Int.min_value()], Int.min_value()),
+]
+
+test "an impossible destination changes nothing, and rebuilds nothing" {
+  var cursor = cursor_at(sample, [0])
+  if each(false, true) { cursor.replace(cursor.focus) }
+  before = copy cursor
+  for (parent, gap) in impossible_for_a {
+    expect not cursor.move_to(parent, gap, children_of, refuse) and cursor == before
+  }
+}
+
+test "the root can't be rearranged" {
+  start = cursor_at(sample, [])
+  var cursor = copy start
+  expect not cursor.move_to([], 2, children_of, refuse)
+  expect not cursor.move_to([1], 0, children_of, refuse)
+  expect cursor == start
+}
+
+fn height(node: Tree) -> Int { node.children.map(child => height(child) + 1).max() else 0 }
+
+test "a refusal by the root comes at once, and leaves the cursor as it was" {
+  start = cursor_at(sample, [1])
+  var cursor = copy start
+  expect cursor.move_to([0, 0], 0, children_of, (node, take children) => {
+    built = rebuild(node, children)
+    if node.label == "r" and height(built) > 2 { fail Locked { label: "r" } }
+    built
+  }) fails Locked { label: "r" }
+
+  expect cursor == start
+}
+
+test "only the old and new ancestors are rebuilt, and never halfway through the move" {
+  var cursor = cursor_at(sample, [0, 0]), rebuilt = List<Text>()
+  expect cursor.move_to([2], 0, children_of, (node, take children) => {
+    built = rebuild(node, children)
+    if node.label == "r" and preorder(built).size != 7 { fail Locked { label: "r" } }
+    rebuilt.push(node.label)
+    built
+  })
+
+  expect rebuilt == ["a", "c", "r"]
+  expect_at(cursor, "r(a(y) b c(x z))", "x", [2, 0])
+}
+
+fn collapse(node: Tree, take children: List<Tree>) -> Tree {
+  if children is [only] { only } else { rebuild(node, children) }
+}
+
+test "the destination is the node that the path named, even if the old parent collapses" {
+  var cursor = cursor_at("r(p(a b) q(c d))", [0, 0])
+  expect cursor.move_to([1], 2, children_of, collapse) and cursor.focus == tree("a")
+  expect cursor.tree(collapse) == tree("r(b q(c d a))")
+
+  cursor = cursor_at("r(p(a b(c)) q)", [0, 0])
+  expect cursor.move_to([0, 1], 1, children_of, collapse) and cursor.focus == tree("a")
+  expect cursor.tree(collapse) == tree("r(b(c a) q)")
+}
+
+fn sort(node: Tree, take children: List<Tree>) -> Tree {
+  rebuild(node, children.sorted_by(child => child.label[..]))
+}
+
+test "the focus is the moved subtree, even if its new ancestors sort their children" {
+  var cursor = cursor_at("r(q(a b) p(c d))", [0, 0])
+  expect cursor.move_to([1], 2, children_of, sort) and cursor.focus == tree("a")
+  expect cursor.tree(sort) == tree("r(p(a c d) q(b))")
+
+  // Paths count in the unsorted order until the cursor climbs out.
+  expect cursor.path() == [1, 2]
+  expect cursor.go_to([], children_of, sort) and cursor.go_to([0, 0], children_of, sort)
+  expect cursor.focus == tree("a")
+}
+
+test "a rearrangement disturbs neither the original tree nor an earlier cursor" {
+  original = tree(sample)
+  var cursor = Zipper.new(original)
+  expect cursor.go_to([0, 1], children_of, rebuild)
+  earlier = copy cursor
+  expect cursor.move_to([1], 0, children_of, rebuild)
+  expect_at(cursor, "r(a(x) b(y) c(z))", "y", [1, 0])
+  expect_at(earlier, sample, "y", [0, 1])
+  expect original == tree(sample)
+}
