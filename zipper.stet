@@ -365,6 +365,40 @@ pub fn Zipper.move_to<T: Owned + Copy, E>(
   true
 }
 
+// Trades the focus with its previous sibling, and stays on it. Returns false if there isn't one.
+pub fn Zipper.move_earlier<T: Owned + Copy, E>(edit self, rebuild: Rebuild<T, E>) -> Bool fails E {
+  level = @levels.last() else return false
+  @move_to_ancestor(@levels.size - 1, level.left.size - 1, rebuild)
+}
+
+// Trades the focus with its next sibling, and stays on it. Returns false if there isn't one.
+pub fn Zipper.move_later<T: Owned + Copy, E>(edit self, rebuild: Rebuild<T, E>) -> Bool fails E {
+  level = @levels.last() else return false
+  @move_to_ancestor(@levels.size - 1, level.left.size + 2, rebuild)
+}
+
+// Makes the focus the last child of its previous sibling, and stays on it. Returns false if there
+// isn't one.
+pub fn Zipper.indent<T: Owned + Copy, E>(
+  edit self,
+  children_of: ChildrenOf<T>,
+  rebuild: Rebuild<T, E>,
+) -> Bool fails E {
+  level = @levels.last() else return false
+  sibling = level.left.last() else return false
+  below = Level { parent: sibling, left: children_of(sibling), right: [] }
+  @relocate(@levels.size - 1, level.left.size - 1, [below], rebuild)
+  true
+}
+
+// Makes the focus the next sibling of its parent, which keeps its other children, and stays on it.
+// Returns false for the root and its children.
+pub fn Zipper.outdent<T: Owned + Copy, E>(edit self, rebuild: Rebuild<T, E>) -> Bool fails E {
+  if @levels.size < 2 { return false }
+  depth = @levels.size - 2
+  @move_to_ancestor(depth, @levels[depth].left.size + 1, rebuild)
+}
+
 // Moves the focus to a gap among the children of its ancestor at `depth`. Returns false if there's
 // no such gap, or it's next to the focus.
 fn Zipper.move_to_ancestor<T: Owned + Copy, E>(

@@ -52,7 +52,86 @@ test "the root can't be rearranged" {
   var cursor = copy start
   expect not cursor.move_to([], 2, children_of, refuse)
   expect not cursor.move_to([1], 0, children_of, refuse)
+  expect not cursor.move_earlier(refuse) and not cursor.move_later(refuse)
+  expect not cursor.indent(children_of, refuse) and not cursor.outdent(refuse)
   expect cursor == start
+}
+
+test "a node trades places with a sibling" {
+  var cursor = cursor_at(sample, [1])
+  expect cursor.move_later(rebuild)
+  expect_at(cursor, "r(a(x y) c(z) b)", "b", [2])
+
+  cursor = cursor_at(sample, [1])
+  expect cursor.move_earlier(rebuild)
+  expect_at(cursor, "r(b a(x y) c(z))", "b", [0])
+}
+
+test "an indented node is the last child of its previous sibling" {
+  var cursor = cursor_at(sample, [1])
+  expect cursor.indent(children_of, rebuild)
+  expect_at(cursor, "r(a(x y b) c(z))", "b", [0, 2])
+}
+
+test "an outdented node follows its parent, and leaves its later siblings there" {
+  var cursor = cursor_at(sample, [0, 0])
+  expect cursor.outdent(rebuild)
+  expect_at(cursor, "r(a(y) x b c(z))", "x", [1])
+}
+
+test "a node can't move past either end of its siblings, or out beside the root" {
+  first = cursor_at(sample, [0])
+  var cursor = copy first
+  expect not cursor.move_earlier(refuse) and not cursor.indent(children_of, refuse)
+  expect not cursor.outdent(refuse) and cursor == first
+
+  last = cursor_at(sample, [2])
+  cursor = copy last
+  expect not cursor.move_later(refuse) and cursor == last
+}
+
+test "a walk resumes from the new place" {
+  var cursor = cursor_at(sample, [1]), visited = List<Text>()
+  expect cursor.move_earlier(rebuild)
+  while cursor.next(children_of, rebuild) { visited.push(cursor.focus.label) }
+  expect visited == ["a", "x", "y", "c", "z"]
+}
+
+test "a refusal by the new parent leaves the cursor as it was" {
+  start = cursor_at(sample, [2])
+  var cursor = copy start
+  expect cursor.indent(children_of, (node, take children) => {
+    if node.label == "b" and not children.is_empty() { fail Locked { label: "b" } }
+    rebuild(node, children)
+  }) fails Locked { label: "b" }
+
+  expect cursor == start
+}
+
+fn p_needs_two(node: Tree, take children: List<Tree>) -> Tree {
+  if node.label == "p" and children.size != 2 { fail Locked { label: "p" } }
+  rebuild(node, children)
+}
+
+test "a node with a fixed number of children can have them traded, but can't lose one" {
+  start = cursor_at("r(p(a b) c)", [0, 0])
+  var cursor = copy start
+  expect cursor.outdent(p_needs_two) fails Locked { label: "p" }
+  expect cursor == start
+  expect cursor.move_later(p_needs_two)
+  expect_at(cursor, "r(p(b a) c)", "a", [0, 1])
+}
+
+test "earlier edits count toward a refusal, and a rearrangement can put them right" {
+  var cursor = cursor_at("r(p(a b) c)", [0, 0])
+  cursor.insert_right(tree("d"))
+  before = copy cursor
+  expect not cursor.go_to([5], children_of, p_needs_two)
+  expect cursor.go_to([1], children_of, p_needs_two) fails Locked { label: "p" }
+  expect cursor.move_later(p_needs_two) fails Locked { label: "p" }
+  expect cursor == before
+  expect cursor.outdent(p_needs_two)
+  expect_at(cursor, "r(p(d b) a c)", "a", [1])
 }
 
 fn height(node: Tree) -> Int { node.children.map(child => height(child) + 1).max() else 0 }
