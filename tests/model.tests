@@ -24,6 +24,10 @@ type Step =
   | append_child
   | remove
   | remove_and_skip
+  | rearrange(Rearrangement)
+
+type Gap = Int where -1 <= it <= 4
+type Rearrangement = move_to(Target, Gap) | move_earlier | move_later | indent | outdent
 
 type Answer = done | moved(Bool) | removed(Tree, Landing) | at_root
 
@@ -72,8 +76,10 @@ fn ancestors_of(path: [Int]) -> List<List<Int>> {
 fn Model.take_step(edit self, step: Step, subtree: Tree) -> (Answer, List<List<Int>>) {
   start = copy @path
   answer = @apply(step, subtree)
-  if step is not (:down(_) | :up | :to_root | :go_to(_) | :left | :right | :next | :skip) {
-    @waiting = ancestors_of(start)
+  match step {
+    :down(_) | :up | :to_root | :go_to(_) | :left | :right | :next | :skip => {}
+    :rearrange(_) => {}  // It has noted what's waiting, since it may change those nodes' paths.
+    else => @waiting = ancestors_of(start)
   }
 
   above = ancestors_of(@path)
@@ -81,6 +87,12 @@ fn Model.take_step(edit self, step: Step, subtree: Tree) -> (Answer, List<List<I
   if step is :prepend_child | :append_child { due.insert(0, start) }
   @waiting.retain(path => above.has(path))
   (answer, due)
+}
+
+// The paths of the nodes that the last step should also have rebuilt, just to see that they're
+// accepted. They're still waiting afterward.
+fn Model.tried(self, step: Step, answer: Answer) -> List<List<Int>> {
+  if step is :rearrange(_) and answer is :moved(true) { @waiting } else { [] }
 }
 
 fn Model.go_to(edit self, path: [Int]) -> Bool {
@@ -102,6 +114,7 @@ fn Model.apply(edit self, step: Step, subtree: Tree) -> Answer {
     :go_to(target) => return :moved(@go_to(target.path_in(@root)))
     :next => return :moved(@go_to_first(path => path > here))
     :skip => return :moved(@go_to_first(path => path > here and not is_within(path, here)))
+    :rearrange(how) => return :moved(@rearrange(how))
     :to_root => @path = []
     :replace => change_at(edit @root, here, node => node = subtree)
     :prepend_child => change_at(edit @root, here, node => node.children.insert(0, subtree))
@@ -152,6 +165,65 @@ fn Model.remove(edit self, parent: [Int], index: Int) -> Answer {
   :removed(removed, :parent)
 }
 
+fn Model.rearrange(edit self, how: Rearrangement) -> Bool {
+  index = @path.last() else return false
+  parent = copy @path[..@path.size - 1]
+  match how {
+    :move_to(target, gap) => @move_to(target.path_in(@root), gap)
+    :move_earlier => @move_to(parent, index - 1)
+    :move_later => @move_to(parent, index + 2)
+    :indent => {
+      sibling = parent + [index - 1]
+      index > 0 and @move_to(sibling, node_at(@root, sibling).children.size)
+    }
+    :outdent => parent.last() is some(above) and @move_to(parent[..parent.size - 1], above + 1)
+  }
+}
+
+fn Model.move_to(edit self, parent: [Int], gap: Int) -> Bool {
+  from = copy @path
+  if not paths_in(@root).any(known => known == parent) or is_within(parent, from) { return false }
+  if gap < 0 or gap > node_at(@root, parent).children.size { return false }
+  if parent + [gap] == from or parent + [gap - 1] == from { return false }
+
+  // Making the same move in a tree that's labeled by its paths shows where each node ends up.
+  tracer = moved(labeled_by_path(@root, []), [], from, parent + [gap])
+  @root = moved(@root, [], from, parent + [gap])
+  @path = new_path(tracer, from)
+  above = ancestors_of(@path)
+  old_ancestors = ancestors_of(from).map(path => new_path(tracer, path))
+  @waiting = old_ancestors.filter(path => not above.has(path)) + above
+  true
+}
+
+// Copies the subtree at `at`. It leaves out the node at `from`, and puts it in the gap at `to`.
+fn moved(root: Tree, at: [Int], from: [Int], to: [Int]) -> Tree {
+  node = node_at(root, at)
+  var children = List<Tree>()
+  for index in 0..=node.children.size {
+    path = at + [index]
+    if path == to { children.push(node_at(root, from)) }
+    if path != from and index < node.children.size { children.push(moved(root, path, from, to)) }
+  }
+
+  Tree { label: node.label, children }
+}
+
+fn labeled_by_path(node: Tree, path: [Int]) -> Tree {
+  children = List.filled_by(
+    node.children.size,
+    index => labeled_by_path(node.children[index], path + [index]),
+  )
+
+  Tree { label: "{path}", children }
+}
+
+fn new_path(tracer: Tree, old_path: [Int]) -> List<Int> {
+  [path] = paths_in(tracer).filter(path => node_at(tracer, path).label == "{old_path}")
+    else panic("the model lost or doubled a node")
+  path
+}
+
 // `root` is the model's tree before the step, which gives a Target its path.
 fn apply<T: TestTree>(
   edit cursor: Zipper<T>,
@@ -174,6 +246,13 @@ fn apply<T: TestTree>(
         removal = cursor.remove(remake)
         return :removed(removal.subtree.plain(), removal.landing)
       }
+      :rearrange(how) => return :moved(match how {
+        :move_to(target, gap) => cursor.move_to(target.path_in(root), gap, T.child_list, remake)
+        :move_earlier => cursor.move_earlier(remake)
+        :move_later => cursor.move_later(remake)
+        :indent => cursor.indent(T.child_list, remake)
+        :outdent => cursor.outdent(remake)
+      })
       :to_root => cursor.to_root(remake)
       :replace => cursor.replace(subtree)
       :insert_left => cursor.insert_left(subtree)
@@ -208,7 +287,7 @@ fn take_step<T: TestTree>(edit cursor: Zipper<T>, edit model: Model, step: Step,
   before = copy cursor
   root = copy model.root
   (expected, due_paths) = model.take_step(step, subtree)
-  due = due_paths.map(path => node_at(model.root, path))
+  due = (due_paths + model.tried(step, expected)).map(path => node_at(model.root, path))
   var allowed = 0
   loop {
     var rebuilt = List<Tree>()
@@ -340,7 +419,8 @@ fn compare_with_quirk(quirk: Quirk, root: Tree, start: [Int], steps: [Step]) {
 
     var after = copy model
     (expected, due) = after.take_step(step, subtree)
-    if rebuilt_at(after.root, due, quirk) is some(changed) {
+    if rebuilt_at(after.root, due, quirk) is some(changed)
+        and rebuilt_at(changed, after.tried(step, expected), quirk) is not none {
       expect answer == expected
       model = Model { ..after, root: changed }
     } else {
@@ -412,6 +492,36 @@ test "a jump from any node to any path agrees with the model" {
       for child in [none, some(-1), some(0), some(2), some(3)] {
         compare_everywhere(prelude + [:go_to(Target { node: u8(node), child }), :up])
       }
+    }
+  }
+}
+
+test "a move from any node to any gap agrees with the model" {
+  set_time_limit(120s)
+
+  for prelude in preludes {
+    for node in 0..9 {
+      for gap in -1..=4 {
+        move: Step = :rearrange(:move_to(Target { node: u8(node) }, gap))
+        compare_everywhere(prelude + [move, :next])
+      }
+    }
+  }
+}
+
+const short_moves: List<Step> = [
+  :rearrange(:move_earlier),
+  :rearrange(:move_later),
+  :rearrange(:indent),
+  :rearrange(:outdent),
+]
+
+test "any step between two rearrangements agrees with the model" {
+  set_time_limit(120s)
+
+  for first in short_moves {
+    for second in all_steps + short_moves {
+      for third in short_moves { compare_everywhere([first, second, third]) }
     }
   }
 }
