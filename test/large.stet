@@ -1,5 +1,5 @@
-// Walks and edits trees of a million nodes. A call that recursed would overflow the stack on the
-// deep one, and a step that visited every sibling or ancestor would keep this from finishing.
+// Walks, edits and rearranges trees of a million nodes. A call that recursed would overflow the
+// stack on the deep one, and a step that visited every sibling or ancestor wouldn't finish.
 import zipper { Zipper }
 
 const size = 1_000_000
@@ -72,9 +72,61 @@ fn count_leaves(root: Node) -> Int {
   if root.children.is_empty() { 1 } else { root.children.sum(count_leaves) }
 }
 
+fn ensure(holds: Bool, what: Str) {
+  if not holds { panic("it isn't true that {what}") }
+}
+
+// Runs a trial, and holds it to the ten seconds that a rearrangement of this size may take.
+fn timed(name: Str, trial: fn()) {
+  started = Clock.monotonic()
+  trial()
+  elapsed = Clock.monotonic() - started
+  Console.print("{name} took {elapsed}")
+  ensure(elapsed < 10s, "{name} takes under 10s")
+}
+
+fn lift_the_deepest_and_put_it_back() {
+  root = deep()
+  var cursor = Zipper.new(root)
+  ensure(cursor.go_to(List.filled(size - 1, 0), children_of, rebuild), "the deepest is found")
+  ensure(cursor.move_to([], 0, children_of, rebuild), "it moves up")
+  ensure(cursor.path() == [0] and cursor.focus.children.is_empty(), "it's the first leaf")
+  numbers = [0, size - 1] + List.filled_by(size - 2, index => index + 1)
+  ensure(numbers_in(cursor.tree(rebuild)) == numbers, "the rest follow it")
+
+  bottom = [1] + List.filled(size - 3, 0)
+  ensure(cursor.move_to(bottom, 0, children_of, rebuild), "it moves down")
+  ensure(cursor.depth() == size - 1, "it's the deepest again")
+  ensure(numbers_in(cursor.tree(rebuild)) == numbers_in(root), "the chain is as it was")
+}
+
+fn move_the_first_leaf_to_the_end() {
+  var cursor = Zipper.new(node(0, List.filled_by(size, index => node(index + 1, []))))
+  ensure(cursor.go_to([0], children_of, rebuild), "the first is found")
+  ensure(cursor.move_to([], size, children_of, rebuild), "it moves")
+  ensure(cursor.path() == [size - 1] and cursor.focus.number == 1, "it's the last")
+  numbers = [0] + List.filled_by(size - 1, index => index + 2) + [1]
+  ensure(numbers_in(cursor.tree(rebuild)) == numbers, "the rest come before it")
+}
+
+// This wouldn't finish if a rearrangement copied or visited what's below the focus.
+fn shuffle_a_large_subtree() {
+  var cursor = Zipper.new(node(-1, [node(-2, []), wide()]))
+  ensure(cursor.go_to([1], children_of, rebuild), "the subtree is found")
+  for _ in 0..10_000 {
+    ensure(cursor.indent(children_of, rebuild) and cursor.outdent(rebuild), "it goes in and out")
+    ensure(cursor.move_earlier(rebuild) and cursor.move_later(rebuild), "it goes back and forth")
+  }
+
+  ensure(numbers_in(cursor.tree(rebuild)) == [-1, -2] + numbers_in(wide()), "it's all there")
+}
+
 fn main() {
   check("wide", wide(), leaf_count: size - 1)
   check("deep", deep(), leaf_count: 1)
   root = balanced(0, size)
   check("balanced", root, count_leaves(root))
+  timed("rearranging a chain", lift_the_deepest_and_put_it_back)
+  timed("rearranging a row", move_the_first_leaf_to_the_end)
+  timed("moving a large subtree 40,000 times", shuffle_a_large_subtree)
 }
