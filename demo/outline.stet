@@ -20,14 +20,10 @@ fn seek(edit cursor: Zipper<Heading>, title: Str) -> Bool {
   true
 }
 
-// Moves a heading under the one before it, and stays on that one. Returns false if there's none.
-fn indent(edit cursor: Zipper<Heading>) -> Bool {
-  if not (cursor.path().last() is some(index) and index > 0) { return false }
-
-  removal = cursor.remove(rebuild)
-  if removal.landing is :right { _ = cursor.left() }
-  cursor.append_child(removal.subtree, children_of, rebuild)
-  true
+// Drags the heading at one path to a gap under another, as a mouse would. Returns false if either
+// isn't there, or the heading can't be dropped there.
+fn drag(edit cursor: Zipper<Heading>, from: [Int], parent: [Int], gap: Int) -> Bool {
+  cursor.go_to(from, children_of, rebuild) and cursor.move_to(parent, gap, children_of, rebuild)
 }
 
 // Removes each finished heading from the focus onward, along with its subheadings.
@@ -59,8 +55,16 @@ fn main() {
   ]))
 
   undo = copy cursor
-  if seek(edit cursor, "Map") { _ = indent(edit cursor) }
+  if seek(edit cursor, "Map") { _ = cursor.indent(children_of, rebuild) }
   remove_finished(edit cursor)
   print("Edited:", cursor.tree(rebuild))
+
+  // Each of these leaves the cursor on the heading that it moved, so they can follow one another.
+  if drag(edit cursor, from: [0, 0], parent: [], gap: 0) { _ = cursor.move_later(rebuild) }
+  if cursor.go_to([0, 0], children_of, rebuild) and cursor.outdent(rebuild) {
+    _ = cursor.move_earlier(rebuild)
+  }
+
+  print("Rearranged:", cursor.tree(rebuild))
   print("Undone:", undo.tree(rebuild))
 }
