@@ -10,7 +10,13 @@ import ./laws/walks
 import ./zipper { ChildrenOf, Rebuild, Zipper }
 
 // Values to call the laws with. Each law is proved for all of its arguments, and not just these.
-pub data Inputs<T: Owned + Copy> { root: T, height: Int, moves: List<Move>, change: Edit }
+pub data Inputs<T: Owned + Copy> {
+  root: T,
+  height: Int,
+  moves: List<Move>,
+  path: List<Int>,
+  change: Edit,
+}
 
 spec fn Inputs.is_valid(self, children_of: ChildrenOf<T>) -> Bool {
   walks.is_within(@root, @height, children_of)
@@ -29,6 +35,7 @@ fn call_laws<T: Owned + Copy, E>(
   var cursor = views.start(inputs.root, children_of, rebuild)
   for move in inputs.moves { moves.make_move(edit cursor, move, children_of, rebuild) }
   edits.make_edit(edit cursor, inputs.change, inputs.root, children_of, rebuild)
+  _ = views.jump(edit cursor, inputs.path, children_of, rebuild)
   _ = views.look(cursor, children_of, rebuild)
   for move in inputs.moves { rebuilds.watch_move(edit cursor, move, children_of, rebuild) }
   rebuilds.watch_edit(edit cursor, inputs.change, inputs.root, children_of, rebuild)

@@ -6,8 +6,8 @@
 pub module
 
 import ./laws/plain {
-  children_at, is_lawful, node_at, parent_path, rebuilt, sibling_path, subtrees_after,
-  with_children_at, with_node_at,
+  child_count, children_at, is_lawful, node_at, parent_path, path_in_two, rebuilt, sibling_path,
+  subtrees_after, with_children_at, with_node_at,
 }
 
 part laws/lemmas
@@ -144,6 +144,11 @@ pub fn Zipper.go_to<T: Owned + Copy, E>(
   children_of: ChildrenOf<T>,
   rebuild: Rebuild<T, E>,
 ) -> Bool fails E {
+  claim (fails or result) == ((old self).child_count_at(path, children_of) is not none)
+  claim if succeeds and result { @path() == path } else { identical(self, old self) }
+  claim identical(if succeeds { @whole(rebuild) } else { none }, (old self).whole(rebuild))
+  claim if (old self).is_in_step(children_of) { @is_in_step(children_of) }
+
   fork = @shared_depth(path)
   if fork == path.size {
     @climb_to(fork, rebuild)
@@ -153,8 +158,19 @@ pub fn Zipper.go_to<T: Owned + Copy, E>(
     // The node is found first, so that a path that leads nowhere rebuilds nothing.
     branch = @levels[fork].branch(path[fork..], children_of) else return false
     @climb_to(fork + 1, rebuild)
+    spec climbed = self
+    prove @path() == (old @path())[..fork + 1]
+    prove identical(@levels[fork], old @levels[fork])
+    prove if (old self).is_in_step(children_of) { @is_in_step(children_of) }
     @step_to(path[fork])
+    proof sideways_changes_nothing(climbed, self, children_of, rebuild)
+    prove @path() == path[..fork + 1]
+    prove identical(@focus, @levels[fork].children(@focus)[path[fork]])
+    prove branch.holds_unedited(@focus)
+    spec stepped = self
+    spec entered = branch
     @enter(branch)
+    proof entering_changes_nothing(stepped, entered, self, children_of, rebuild)
   }
 
   true
@@ -475,18 +491,33 @@ fn Zipper.climb_to<T: Owned + Copy, E>(edit self, depth: Size, rebuild: Rebuild<
 
 // Moves sideways to the sibling at `index`.
 fn Zipper.step_to(edit self, index: Int) {
+  claim @is_beside(old self)
+  claim if (old self).levels.last() is some(level) and 0 <= index <= level.last_index() {
+    @path() == parent_path(old @path()) + [index]
+  }
+
   edit level = @levels.last() else return
+  spec children = level.children(@focus)
+
   while level.left.size < index and level.right.pop() is some(sibling) {
+    invariant identical(level.children(@focus), children)
+
     level.left.push(replace(edit @focus, sibling))
   }
 
   while level.left.size > index and level.left.pop() is some(sibling) {
+    invariant identical(level.children(@focus), children)
+    invariant if index < children.size { level.left.size >= index }
+
     level.right.push(replace(edit @focus, sibling))
   }
 }
 
 // Moves down to the place of an unedited cursor whose root is the focus.
 fn Zipper.enter(edit self, take branch: Zipper<T>) {
+  claim identical(@levels, old @levels + branch.levels) and identical(@focus, branch.focus)
+  claim @stale == old @stale and @path() == old @path() + branch.path()
+
   @levels.append(branch.levels)
   @focus = branch.focus
 }
@@ -517,8 +548,13 @@ fn Zipper.nearest_fork(self) -> Size? {
 
 // The depth of the last node that's on both this path and the cursor's own.
 fn Zipper.shared_depth(self, path: [Int]) -> Size {
+  claim result <= min(path.size, @levels.size) and path[..result] == @path()[..result]
+  claim if result < min(path.size, @levels.size) { path[result] != @path()[result] }
+
   var depth = 0
   while depth < min(path.size, @levels.size) and path[depth] == @levels[depth].left.size {
+    invariant depth <= min(path.size, @levels.size) and path[..depth] == @path()[..depth]
+
     depth += 1
   }
 
@@ -552,6 +588,19 @@ fn Level.around(self, take child: T) -> List<T> {
 // Follows a path from the level's parent into one of the siblings, and returns a cursor whose root
 // is that sibling. It's none if there's no such sibling, or no such node in it.
 fn Level.branch(self, path: [Int], children_of: ChildrenOf<T>) -> Zipper<T>? {
+  claim if result is some(cursor) {
+    path.size > 0
+      and 0 <= path[0] <= @last_index()
+      and path[0] != @left.size
+      and cursor.holds_unedited(@children(@parent)[path[0]])
+      and cursor.is_in_step(children_of)
+      and cursor.path() == path[1..]
+  }
+
+  claim if path.size > 0 and 0 <= path[0] <= @last_index() and path[0] != @left.size {
+    identical(result?.focus, node_at(@children(@parent)[path[0]], path[1..], children_of))
+  }
+
   index = try path.first()
   if index < 0 { return none }
   sibling = if index < @left.size { @left[index] } else { try @right.get(@last_index() - index) }
@@ -563,8 +612,18 @@ fn Level.last_index(self) -> Int { @left.size + @right.size }
 
 // Returns a cursor on the node at a path in a tree, if there is one.
 fn descend<T: Owned + Copy>(take root: T, path: [Int], children_of: ChildrenOf<T>) -> Zipper<T>? {
+  claim identical(result?.focus, node_at(root, path, children_of))
+  claim if result is some(cursor) {
+    cursor.holds_unedited(root) and cursor.is_in_step(children_of) and cursor.path() == path
+  }
+
   var cursor = Zipper.new(root)
-  for index in path {
+  for depth, index in path {
+    invariant identical(node_at(old root, path[..depth], children_of), some(cursor.focus))
+    invariant cursor.holds_unedited(old root) and cursor.is_in_step(children_of)
+    invariant cursor.path() == path[..depth]
+
+    proof path_in_two(old root, path, depth + 1, children_of)
     if not cursor.down(children_of, index) { return none }
   }
 
@@ -647,6 +706,27 @@ spec fn enclosed<T: Owned + Copy, E>(levels: [Level<T>], subtree: T, rebuild: Re
 }
 
 spec fn Level.children(self, child: T) -> [T] { @left + [child] + @right.reversed() }
+
+// Whether this cursor is the other one, after any number of steps sideways.
+spec fn Zipper.is_beside(self, other: Zipper<T>) -> Bool {
+  level = @levels.last() else return identical(self, other)
+  other_level = other.levels.last() else return false
+  @stale == other.stale
+    and identical(@levels[..@levels.size - 1], other.levels[..other.levels.size - 1])
+    and identical(level.parent, other_level.parent)
+    and identical(level.children(@focus), other_level.children(other.focus))
+}
+
+// How many children the cursor sees for the node at a path, or none if it sees no such node.
+internal spec fn Zipper.child_count_at(self, path: [Int], children_of: ChildrenOf<T>) -> Int? {
+  if path.size > 1 << 48 { return none }
+  fork = @shared_depth(path)
+  if fork == @levels.size { return child_count(@focus, path[fork..], children_of) }
+  children = @levels[fork].children(@focus)
+  if fork == path.size { return children.size }
+  if path[fork] < 0 or path[fork] >= children.size { return none }
+  child_count(children[path[fork]], path[fork + 1..], children_of)
+}
 
 pub spec fn Zipper.has_next_sibling(self) -> Bool {
   @levels.last() is some(last) and not last.right.is_empty()

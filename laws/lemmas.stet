@@ -152,3 +152,88 @@ internal proof fn edits_reach_tree<T: Owned + Copy, E>(
     }
   }
 }
+
+// An ancestor in the tree has its level's siblings, around the next node on the way to the focus.
+proof fn level_matches_tree<T: Owned + Copy, E>(
+  levels: [Level<T>],
+  stale: Int,
+  focus: T,
+  root: T,
+  depth: Int,
+  children_of: ChildrenOf<T>,
+  rebuild: Rebuild<T, E>,
+) {
+  require 0 <= stale <= levels.size, 0 <= depth < levels.size, is_lawful(children_of, rebuild)
+  require are_in_step(levels, stale, focus, children_of)
+  require identical(enclosed(levels[..stale], stored(levels, stale, focus), rebuild), some(root))
+  decreases levels.size
+
+  claim node_at(root, path_of(levels)[..depth], children_of) is some(ancestor)
+    and node_at(root, path_of(levels)[..depth + 1], children_of) is some(child)
+    and identical(children_of(ancestor), levels[depth].children(child))
+
+  last = levels[levels.size - 1]
+  above = levels[..levels.size - 1]
+  if depth == above.size {
+    levels_match_tree(levels, stale, focus, root, children_of, rebuild)
+  } else {
+    prove path_of(levels)[..depth] == path_of(above)[..depth]
+    prove path_of(levels)[..depth + 1] == path_of(above)[..depth + 1]
+    if stale < levels.size {
+      level_matches_tree(above, stale, last.parent, root, depth, children_of, rebuild)
+    } else if rebuilt(last.parent, last.children(focus), rebuild) is some(parent) {
+      level_matches_tree(above, above.size, parent, root, depth, children_of, rebuild)
+    }
+  }
+}
+
+// The cursor sees a node at just those paths where the tree has one, and as many children.
+internal proof fn paths_match_tree<T: Owned + Copy, E>(
+  cursor: Zipper<T>,
+  root: T,
+  path: [Int],
+  children_of: ChildrenOf<T>,
+  rebuild: Rebuild<T, E>,
+) {
+  require is_lawful(children_of, rebuild), cursor.is_in_step(children_of)
+  require identical(cursor.whole(rebuild), some(root)), path.size <= 1 << 48
+
+  claim cursor.child_count_at(path, children_of) == child_count(root, path, children_of)
+
+  fork = cursor.shared_depth(path)
+  prove path[..fork] == path_of(cursor.levels)[..fork]
+  if fork == cursor.levels.size {
+    levels_match_tree(cursor.levels, cursor.stale, cursor.focus, root, children_of, rebuild)
+    path_in_two(root, path, fork, children_of)
+  } else {
+    level_matches_tree(cursor.levels, cursor.stale, cursor.focus, root, fork, children_of, rebuild)
+    if fork < path.size { path_in_two(root, path, fork + 1, children_of) }
+  }
+}
+
+proof fn sideways_changes_nothing<T: Owned + Copy, E>(
+  before: Zipper<T>,
+  after: Zipper<T>,
+  children_of: ChildrenOf<T>,
+  rebuild: Rebuild<T, E>,
+) {
+  require after.is_beside(before)
+
+  claim identical(after.whole(rebuild), before.whole(rebuild))
+  claim if before.is_in_step(children_of) { after.is_in_step(children_of) }
+}
+
+proof fn entering_changes_nothing<T: Owned + Copy, E>(
+  before: Zipper<T>,
+  branch: Zipper<T>,
+  after: Zipper<T>,
+  children_of: ChildrenOf<T>,
+  rebuild: Rebuild<T, E>,
+) {
+  require branch.holds_unedited(before.focus), branch.is_in_step(children_of)
+  require identical(after.levels, before.levels + branch.levels)
+  require identical(after.focus, branch.focus), after.stale == before.stale
+
+  claim identical(after.whole(rebuild), before.whole(rebuild))
+  claim if before.is_in_step(children_of) { after.is_in_step(children_of) }
+}

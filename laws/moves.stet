@@ -1,7 +1,7 @@
 // What moves do to the whole tree.
 import ../zipper { ChildrenOf, Rebuild, Zipper }
 
-pub type Move = down(Int) | up | to_root | left | right | next | skip
+pub type Move = down(Int) | up | to_root | go_to(List<Int>) | left | right | next | skip
 
 pub fn make_move<T: Owned + Copy, E>(
   edit cursor: Zipper<T>,
@@ -20,6 +20,7 @@ pub fn make_move<T: Owned + Copy, E>(
     :down(index) => _ = cursor.down(children_of, index)
     :up => _ = cursor.up(rebuild)
     :to_root => cursor.to_root(rebuild)
+    :go_to(path) => _ = cursor.go_to(path, children_of, rebuild)
     :left => _ = cursor.left()
     :right => _ = cursor.right()
     :next => _ = cursor.next(children_of, rebuild)

@@ -44,6 +44,33 @@ pub spec fn children_at<T: Owned + Copy>(root: T, path: [Int], children_of: Chil
   if node_at(root, path, children_of) is some(node) { children_of(node) } else { [] }
 }
 
+// How many children the node at a path has, or none if there's no such node.
+pub spec fn child_count<T: Owned + Copy>(root: T, path: [Int], children_of: ChildrenOf<T>) -> Int? {
+  children_of(try node_at(root, path, children_of)).size
+}
+
+// Following the start of a path, and then the rest, is the same as following it all at once.
+pub proof fn path_in_two<T: Owned + Copy>(
+  root: T,
+  path: [Int],
+  depth: Int,
+  children_of: ChildrenOf<T>,
+) {
+  require 0 <= depth <= path.size
+  decreases path.size
+
+  claim identical(
+    node_at(root, path, children_of),
+    if node_at(root, path[..depth], children_of) is some(node) {
+      node_at(node, path[depth..], children_of)
+    } else {
+      none
+    },
+  )
+
+  if depth < path.size { path_in_two(root, parent_path(path), depth, children_of) }
+}
+
 // The later siblings of the node at a path, then those of its parent, and so on up to the root.
 pub spec fn subtrees_after<T: Owned + Copy>(
   root: T,

@@ -35,3 +35,25 @@ pub fn look<T: Owned + Copy, E>(
 
   root
 }
+
+// A jump succeeds exactly when the tree has a node at the path. `look` shows that it's the focus.
+pub fn jump<T: Owned + Copy, E>(
+  edit cursor: Zipper<T>,
+  path: [Int],
+  children_of: ChildrenOf<T>,
+  rebuild: Rebuild<T, E>,
+) -> Bool fails E {
+  claim if is_lawful(children_of, rebuild)
+      and (old cursor).is_in_step(children_of)
+      and (old cursor).whole(rebuild) is some(root) {
+    succeeds and result == (node_at(root, path, children_of) is not none)
+  }
+
+  proof if is_lawful(children_of, rebuild)
+      and cursor.is_in_step(children_of)
+      and cursor.whole(rebuild) is some(root) {
+    zipper.paths_match_tree(cursor, root, path, children_of, rebuild)
+  }
+
+  cursor.go_to(path, children_of, rebuild)
+}
