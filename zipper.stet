@@ -159,14 +159,8 @@ pub fn Zipper.go_to<T: Owned + Copy, E>(
     branch = @levels[fork].branch(path[fork..], children_of) else return false
     @climb_to(fork + 1, rebuild)
     spec climbed = self
-    prove @path() == (old @path())[..fork + 1]
-    prove identical(@levels[fork], old @levels[fork])
-    prove if (old self).is_in_step(children_of) { @is_in_step(children_of) }
     @step_to(path[fork])
     proof sideways_changes_nothing(climbed, self, children_of, rebuild)
-    prove @path() == path[..fork + 1]
-    prove identical(@focus, @levels[fork].children(@focus)[path[fork]])
-    prove branch.holds_unedited(@focus)
     spec stepped = self
     spec entered = branch
     @enter(branch)
@@ -479,6 +473,7 @@ fn Zipper.children_without_focus<T: Owned + Copy, E>(
 fn Zipper.climb_to<T: Owned + Copy, E>(edit self, depth: Size, rebuild: Rebuild<T, E>) fails E {
   require depth <= @levels.size
   claim identical(if succeeds { @whole(rebuild) } else { none }, (old self).whole(rebuild))
+  claim if succeeds { identical(@levels, (old @levels)[..depth]) }
 
   if depth < @stale {
     proof enclose_in_two(@levels[..@stale], depth, @stored_node(@stale), rebuild)
@@ -497,18 +492,11 @@ fn Zipper.step_to(edit self, index: Int) {
   }
 
   edit level = @levels.last() else return
-  spec children = level.children(@focus)
-
   while level.left.size < index and level.right.pop() is some(sibling) {
-    invariant identical(level.children(@focus), children)
-
     level.left.push(replace(edit @focus, sibling))
   }
 
   while level.left.size > index and level.left.pop() is some(sibling) {
-    invariant identical(level.children(@focus), children)
-    invariant if index < children.size { level.left.size >= index }
-
     level.right.push(replace(edit @focus, sibling))
   }
 }
@@ -553,8 +541,6 @@ fn Zipper.shared_depth(self, path: [Int]) -> Size {
 
   var depth = 0
   while depth < min(path.size, @levels.size) and path[depth] == @levels[depth].left.size {
-    invariant depth <= min(path.size, @levels.size) and path[..depth] == @path()[..depth]
-
     depth += 1
   }
 
@@ -619,10 +605,6 @@ fn descend<T: Owned + Copy>(take root: T, path: [Int], children_of: ChildrenOf<T
 
   var cursor = Zipper.new(root)
   for depth, index in path {
-    invariant identical(node_at(old root, path[..depth], children_of), some(cursor.focus))
-    invariant cursor.holds_unedited(old root) and cursor.is_in_step(children_of)
-    invariant cursor.path() == path[..depth]
-
     proof path_in_two(old root, path, depth + 1, children_of)
     if not cursor.down(children_of, index) { return none }
   }

@@ -176,14 +176,10 @@ proof fn level_matches_tree<T: Owned + Copy, E>(
   above = levels[..levels.size - 1]
   if depth == above.size {
     levels_match_tree(levels, stale, focus, root, children_of, rebuild)
-  } else {
-    prove path_of(levels)[..depth] == path_of(above)[..depth]
-    prove path_of(levels)[..depth + 1] == path_of(above)[..depth + 1]
-    if stale < levels.size {
-      level_matches_tree(above, stale, last.parent, root, depth, children_of, rebuild)
-    } else if rebuilt(last.parent, last.children(focus), rebuild) is some(parent) {
-      level_matches_tree(above, above.size, parent, root, depth, children_of, rebuild)
-    }
+  } else if stale < levels.size {
+    level_matches_tree(above, stale, last.parent, root, depth, children_of, rebuild)
+  } else if rebuilt(last.parent, last.children(focus), rebuild) is some(parent) {
+    level_matches_tree(above, above.size, parent, root, depth, children_of, rebuild)
   }
 }
 
@@ -201,7 +197,6 @@ internal proof fn paths_match_tree<T: Owned + Copy, E>(
   claim cursor.child_count_at(path, children_of) == child_count(root, path, children_of)
 
   fork = cursor.shared_depth(path)
-  prove path[..fork] == path_of(cursor.levels)[..fork]
   if fork == cursor.levels.size {
     levels_match_tree(cursor.levels, cursor.stale, cursor.focus, root, children_of, rebuild)
     path_in_two(root, path, fork, children_of)
