@@ -4,6 +4,7 @@
 import ./laws/edits { Edit }
 import ./laws/moves { Move }
 import ./laws/plain { is_lawful }
+import ./laws/rearrangements { Rearrangement }
 import ./laws/rebuilds
 import ./laws/views
 import ./laws/walks
@@ -16,6 +17,7 @@ pub data Inputs<T: Owned + Copy> {
   moves: List<Move>,
   path: List<Int>,
   change: Edit,
+  how: Rearrangement,
 }
 
 spec fn Inputs.is_valid(self, children_of: ChildrenOf<T>) -> Bool {
@@ -35,6 +37,7 @@ fn call_laws<T: Owned + Copy, E>(
   var cursor = views.start(inputs.root, children_of, rebuild)
   for move in inputs.moves { moves.make_move(edit cursor, move, children_of, rebuild) }
   edits.make_edit(edit cursor, inputs.change, inputs.root, children_of, rebuild)
+  _ = rearrangements.reach_destination(edit cursor, inputs.how, children_of, rebuild)
   _ = views.jump(edit cursor, inputs.path, children_of, rebuild)
   _ = views.look(cursor, children_of, rebuild)
   for move in inputs.moves { rebuilds.watch_move(edit cursor, move, children_of, rebuild) }

@@ -6,8 +6,8 @@
 pub module
 
 import ./laws/plain {
-  child_count, children_at, is_lawful, node_at, parent_path, path_in_two, rebuilt, sibling_path,
-  subtrees_after, with_children_at, with_node_at,
+  child_count, children_at, is_lawful, node_at, parent_path, path_after_removal, path_in_two,
+  rebuilt, sibling_path, subtrees_after, with_children_at, with_node_at,
 }
 
 part laws/lemmas
@@ -427,7 +427,7 @@ fn Zipper.move_to_ancestor<T: Owned + Copy, E>(
 }
 
 // Moves the focus to a new place under its ancestor at `fork`. If `below` is empty, that's the
-// ancestor's gap at `index`. Otherwise it's in the child at `index`, where those levels lead.
+// ancestor's gap at `index`. Otherwise it's in its other child at `index`, where those levels lead.
 fn Zipper.relocate<T: Owned + Copy, E>(
   edit self,
   fork: Size,
@@ -435,7 +435,17 @@ fn Zipper.relocate<T: Owned + Copy, E>(
   take below: List<Level<T>>,
   rebuild: Rebuild<T, E>,
 ) fails E {
-  require fork < @levels.size
+  require fork < @levels.size, 0 <= index <= @levels[fork].last_index() + 1
+  require below.is_empty()
+    or (index != @levels[fork].left.size and index <= @levels[fork].last_index())
+  claim if fails { identical(self, old self) }
+  claim if succeeds {
+    identical(@focus, old @focus) and @stale == @levels.size and @whole(rebuild) is not none
+  }
+
+  claim if succeeds {
+    @path() == path_after_removal((old @path())[..fork] + [index] + path_of(below), old @path())
+  }
 
   children = @children_without_focus(fork, rebuild)
   is_shifted = fork == @levels.size - 1 and index > @levels[fork].left.size
@@ -451,6 +461,7 @@ fn Zipper.relocate<T: Owned + Copy, E>(
   @levels.truncate(fork)
   @levels.append(below)
   @stale = @levels.size
+  proof enclose_in_two(@levels, fork, @focus, rebuild)
 }
 
 // The children that the ancestor at `depth` would have if the focus were taken out of the tree.

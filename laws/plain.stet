@@ -10,6 +10,22 @@ pub spec fn sibling_path(path: [Int], offset: Int) -> [Int] {
   parent_path(path) + [index + offset]
 }
 
+// Whether a path leads to the node at `top`, or to one below it.
+pub spec fn is_under(path: [Int], top: [Int]) -> Bool {
+  top.size <= path.size and path[..top.size] == top
+}
+
+// What a path becomes when the node at another is removed, which moves its later siblings left.
+pub spec fn path_after_removal(path: [Int], removed: [Int]) -> [Int] {
+  index = removed.last() else return path
+  depth = removed.size - 1
+  if path.size > depth and is_under(path, parent_path(removed)) and path[depth] > index {
+    path.with_item_at(depth, path[depth] - 1)
+  } else {
+    path
+  }
+}
+
 // What `rebuild` returns, or none if it refuses the children or no List could hold them.
 pub spec fn rebuilt<T: Owned + Copy, E>(parent: T, children: [T], rebuild: Rebuild<T, E>) -> T? {
   if children.size > 1 << 48 { return none }
