@@ -3,7 +3,7 @@
 // trees to the laws, which make every call that the cursor has.
 import ./laws/edits { Edit }
 import ./laws/moves { Move }
-import ./laws/plain { is_lawful }
+import ./laws/plain { is_lawful, is_lenient_twin }
 import ./laws/rearrangements { Rearrangement }
 import ./laws/rebuilds
 import ./laws/views
@@ -28,6 +28,7 @@ fn call_laws<T: Owned + Copy, E>(
   inputs: Inputs<T>,
   children_of: ChildrenOf<T>,
   rebuild: Rebuild<T, E>,
+  lenient: Rebuild<T, E>,
 ) fails zipper.AtRoot | E {
   proved require inputs.is_valid(children_of)
 
@@ -38,6 +39,7 @@ fn call_laws<T: Owned + Copy, E>(
   for move in inputs.moves { moves.make_move(edit cursor, move, children_of, rebuild) }
   edits.make_edit(edit cursor, inputs.change, inputs.root, children_of, rebuild)
   _ = rearrangements.reach_destination(edit cursor, inputs.how, children_of, rebuild)
+  rearrangements.spare_the_rest(edit cursor, inputs.how, children_of, rebuild, lenient)
   _ = views.jump(edit cursor, inputs.path, children_of, rebuild)
   _ = views.look(cursor, children_of, rebuild)
   for move in inputs.moves { rebuilds.watch_move(edit cursor, move, children_of, rebuild) }
@@ -59,15 +61,16 @@ fn call_laws<T: Owned + Copy, E>(
 pub data Refused {}
 
 // This stands for any tree, with a number for each subtree. Nothing calls it, so the prover knows
-// nothing about its two functions.
+// nothing about its functions.
 pub fn any_tree(
   inputs: Inputs<Int>,
   children_of: pure fn(Int) -> List<Int>,
   rebuild: pure fn(Int, take List<Int>) -> Int fails Refused,
+  lenient: pure fn(Int, take List<Int>) -> Int fails Refused,
 ) {
   proved require inputs.is_valid(children_of)
 
-  call_laws(inputs, children_of, rebuild)
+  call_laws(inputs, children_of, rebuild, lenient)
 }
 
 pub data PlainTree { label: Int, children: List<PlainTree> }
@@ -79,10 +82,14 @@ fn PlainTree.rebuild(node: PlainTree, take children: List<PlainTree>) -> PlainTr
   PlainTree { label: node.label, children }
 }
 
+fn PlainTree.lenient(node: PlainTree, take children: List<PlainTree>) -> PlainTree {
+  PlainTree { label: node.label, children }
+}
+
 pub fn plain_tree(inputs: Inputs<PlainTree>) {
   proved require inputs.is_valid(PlainTree.children_of)
 
-  call_laws(inputs, PlainTree.children_of, PlainTree.rebuild)
+  call_laws(inputs, PlainTree.children_of, PlainTree.rebuild, PlainTree.lenient)
 }
 
 // The kind of tree that README.md recommends.
@@ -95,14 +102,24 @@ fn FrozenTree.rebuild(node: FrozenTree, take children: List<FrozenTree>) -> Froz
   FrozenTree { ..node, children: Frozen.of(children) }
 }
 
+fn FrozenTree.lenient(node: FrozenTree, take children: List<FrozenTree>) -> FrozenTree {
+  FrozenTree { ..node, children: Frozen.of(children) }
+}
+
 pub fn frozen_tree(inputs: Inputs<FrozenTree>) {
   proved require inputs.is_valid(FrozenTree.children_of)
 
-  call_laws(inputs, FrozenTree.children_of, FrozenTree.rebuild)
+  call_laws(inputs, FrozenTree.children_of, FrozenTree.rebuild, FrozenTree.lenient)
 }
 
 // Some laws only apply to a lawful `rebuild`. This shows that ordinary ones are.
 pub proof fn both_trees_are_lawful() {
   claim is_lawful(PlainTree.children_of, PlainTree.rebuild)
   claim is_lawful(FrozenTree.children_of, FrozenTree.rebuild)
+}
+
+// Another needs a twin of `rebuild`. This shows that one with its refusals left out will do.
+pub proof fn both_trees_have_twins() {
+  claim is_lenient_twin(PlainTree.lenient, PlainTree.children_of, PlainTree.rebuild)
+  claim is_lenient_twin(FrozenTree.lenient, FrozenTree.children_of, FrozenTree.rebuild)
 }

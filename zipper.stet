@@ -6,8 +6,9 @@
 pub module
 
 import ./laws/plain {
-  child_count, children_at, is_lawful, node_at, parent_path, path_after_removal, path_in_two,
-  rebuilt, sibling_path, subtrees_after, with_children_at, with_node_at,
+  child_count, children_at, fork_depth, is_lawful, is_lenient_twin, node_at, parent_path,
+  path_after_removal, path_in_two, rebuilt, sibling_path, subtrees_after, with_children_at,
+  with_node_at,
 }
 
 part laws/lemmas
@@ -444,6 +445,22 @@ fn Zipper.relocate<T: Owned + Copy, E>(
   }
 
   claim if succeeds {
+    identical(@levels[..fork], (old @levels)[..fork])
+      and identical(@levels[fork].parent, old @levels[fork].parent)
+      and identical(@levels[fork + 1..], below)
+      and identical(
+        remaining_children((old @levels)[fork..], rebuild),
+        some(
+          if below.is_empty() {
+            @levels[fork].siblings()
+          } else {
+            @levels[fork].children((old @levels[fork]).children(@focus)[index])
+          }
+        ),
+      )
+  }
+
+  claim if succeeds {
     @path() == path_after_removal((old @path())[..fork] + [index] + path_of(below), old @path())
   }
 
@@ -471,6 +488,9 @@ fn Zipper.children_without_focus<T: Owned + Copy, E>(
   rebuild: Rebuild<T, E>,
 ) -> List<T> fails E {
   require depth < @levels.size
+  claim if succeeds {
+    identical(remaining_children(@levels[depth..], rebuild), some(result[..]))
+  }
 
   last = @levels.size - 1
   siblings = @levels[last].left + @levels[last].right.reversed()
@@ -547,8 +567,8 @@ fn Zipper.nearest_fork(self) -> Size? {
 
 // The depth of the last node that's on both this path and the cursor's own.
 fn Zipper.shared_depth(self, path: [Int]) -> Size {
-  claim result <= min(path.size, @levels.size) and path[..result] == @path()[..result]
-  claim if result < min(path.size, @levels.size) { path[result] != @path()[result] }
+  claim result <= path.size and result <= @levels.size
+  claim result == fork_depth(path, @path())
 
   var depth = 0
   while depth < min(path.size, @levels.size) and path[depth] == @levels[depth].left.size {
@@ -686,7 +706,7 @@ pub spec fn Zipper.whole<T: Owned + Copy, E>(self, rebuild: Rebuild<T, E>) -> T?
 }
 
 // What `tree` would return if the focus were taken out, or none if it would fail.
-spec fn Zipper.without_focus<T: Owned + Copy, E>(self, rebuild: Rebuild<T, E>) -> T? {
+internal spec fn Zipper.without_focus<T: Owned + Copy, E>(self, rebuild: Rebuild<T, E>) -> T? {
   last = try @levels.last()
   parent = try rebuilt(last.parent, last.left + last.right.reversed(), rebuild)
   enclosed(@levels[..@levels.size - 1], parent, rebuild)
@@ -700,6 +720,39 @@ spec fn enclosed<T: Owned + Copy, E>(levels: [Level<T>], subtree: T, rebuild: Re
 
 spec fn Level.children(self, child: T) -> [T] { @left + [child] + @right.reversed() }
 
+spec fn Level.siblings(self) -> [T] { @left + @right.reversed() }
+
+// The children that the first level's parent would have if the focus were taken out.
+spec fn remaining_children<T: Owned + Copy, E>(levels: [Level<T>], rebuild: Rebuild<T, E>) -> [T]? {
+  last = try levels.last()
+  if levels.size == 1 { return last.siblings() }
+  parent = try rebuilt(last.parent, last.siblings(), rebuild)
+  levels[0].children(try enclosed(levels[1..levels.size - 1], parent, rebuild))
+}
+
+// Whether this cursor has the levels of another down to `fork`, where the other's focus has been
+// taken out, and from there just leads down to a gap.
+spec fn Zipper.forks_from<T: Owned + Copy, E>(
+  self,
+  other: Zipper<T>,
+  fork: Int,
+  children_of: ChildrenOf<T>,
+  rebuild: Rebuild<T, E>,
+) -> Bool {
+  if fork < 0 or fork >= min(@levels.size, other.levels.size) { return false }
+  children = remaining_children(other.levels[fork..], rebuild) else return false
+  last = @levels.size - 1
+  identical(@levels[..fork], other.levels[..fork])
+    and identical(@levels[fork].parent, other.levels[fork].parent)
+    and if fork == last {
+      identical(children, @levels[last].siblings())
+    } else {
+      identical(children, @levels[fork].children(@levels[fork + 1].parent))
+        and are_in_step(@levels[fork + 1..last], 0, @levels[last].parent, children_of)
+        and identical(children_of(@levels[last].parent), @levels[last].siblings())
+    }
+}
+
 // Whether this cursor is the other one, after any number of steps sideways.
 spec fn Zipper.is_beside(self, other: Zipper<T>) -> Bool {
   level = @levels.last() else return identical(self, other)
@@ -712,8 +765,7 @@ spec fn Zipper.is_beside(self, other: Zipper<T>) -> Bool {
 
 // How many children the cursor sees for the node at a path, or none if it sees no such node.
 internal spec fn Zipper.child_count_at(self, path: [Int], children_of: ChildrenOf<T>) -> Int? {
-  if path.size > 1 << 48 { return none }
-  fork = @shared_depth(path)
+  fork = fork_depth(path, @path())
   if fork == @levels.size { return child_count(@focus, path[fork..], children_of) }
   children = @levels[fork].children(@focus)
   if fork == path.size { return children.size }

@@ -192,11 +192,11 @@ internal proof fn paths_match_tree<T: Owned + Copy, E>(
   rebuild: Rebuild<T, E>,
 ) {
   require is_lawful(children_of, rebuild), cursor.is_in_step(children_of)
-  require identical(cursor.whole(rebuild), some(root)), path.size <= 1 << 48
+  require identical(cursor.whole(rebuild), some(root))
 
   claim cursor.child_count_at(path, children_of) == child_count(root, path, children_of)
 
-  fork = cursor.shared_depth(path)
+  fork = fork_depth(path, cursor.path())
   if fork == cursor.levels.size {
     levels_match_tree(cursor.levels, cursor.stale, cursor.focus, root, children_of, rebuild)
     path_in_two(root, path, fork, children_of)
@@ -231,4 +231,86 @@ proof fn entering_changes_nothing<T: Owned + Copy, E>(
 
   claim identical(after.whole(rebuild), before.whole(rebuild))
   claim if before.is_in_step(children_of) { after.is_in_step(children_of) }
+}
+
+proof fn twins_enclose_alike<T: Owned + Copy, E>(
+  levels: [Level<T>],
+  subtree: T,
+  children_of: ChildrenOf<T>,
+  rebuild: Rebuild<T, E>,
+  lenient: Rebuild<T, E>,
+) {
+  require is_lenient_twin(lenient, children_of, rebuild)
+  decreases levels.size
+
+  claim if enclosed(levels, subtree, rebuild) is some(root) {
+    identical(enclosed(levels, subtree, lenient), some(root))
+  }
+
+  claim if are_in_step(levels, 0, subtree, children_of) {
+    identical(enclosed(levels, subtree, lenient), some(stored(levels, 0, subtree)))
+  }
+
+  if levels.last() is some(last)
+      and rebuilt(last.parent, last.children(subtree), lenient) is some(parent) {
+    twins_enclose_alike(levels[..levels.size - 1], parent, children_of, rebuild, lenient)
+  }
+}
+
+// Taking out the focus can be done below any one of its ancestors, and then above it.
+proof fn remove_in_two<T: Owned + Copy, E>(cursor: Zipper<T>, depth: Int, rebuild: Rebuild<T, E>) {
+  require 0 <= depth < cursor.levels.size
+
+  claim identical(
+    cursor.without_focus(rebuild),
+    if remaining_children(cursor.levels[depth..], rebuild) is some(children)
+        and rebuilt(cursor.levels[depth].parent, children, rebuild) is some(ancestor) {
+      enclosed(cursor.levels[..depth], ancestor, rebuild)
+    } else {
+      none
+    },
+  )
+
+  last = cursor.levels.size - 1
+  if depth < last
+      and rebuilt(cursor.levels[last].parent, cursor.levels[last].siblings(), rebuild)
+        is some(parent) {
+    enclose_in_two(cursor.levels[..last], depth + 1, parent, rebuild)
+  }
+}
+
+// A cursor and one that forks from it have the same tree, apart from their focuses.
+internal proof fn forking_keeps_the_rest<T: Owned + Copy, E>(
+  before: Zipper<T>,
+  after: Zipper<T>,
+  fork: Int,
+  children_of: ChildrenOf<T>,
+  rebuild: Rebuild<T, E>,
+  lenient: Rebuild<T, E>,
+) {
+  require is_lenient_twin(lenient, children_of, rebuild)
+  require after.forks_from(before, fork, children_of, rebuild)
+
+  claim identical(after.without_focus(lenient), before.without_focus(lenient))
+
+  remove_in_two(before, fork, lenient)
+  remove_in_two(after, fork, lenient)
+
+  old_last = before.levels.size - 1
+  if fork < old_last
+      and rebuilt(before.levels[old_last].parent, before.levels[old_last].siblings(), rebuild)
+        is some(parent) {
+    twins_enclose_alike(before.levels[fork + 1..old_last], parent, children_of, rebuild, lenient)
+  }
+
+  new_last = after.levels.size - 1
+  if fork < new_last {
+    twins_enclose_alike(
+      after.levels[fork + 1..new_last],
+      after.levels[new_last].parent,
+      children_of,
+      rebuild,
+      lenient,
+    )
+  }
 }

@@ -15,6 +15,14 @@ pub spec fn is_under(path: [Int], top: [Int]) -> Bool {
   top.size <= path.size and path[..top.size] == top
 }
 
+// The depth of the last node that two paths both go through.
+pub spec fn fork_depth(a: [Int], b: [Int]) -> Int {
+  claim 0 <= result <= min(a.size, b.size) and a[..result] == b[..result]
+  claim if result < min(a.size, b.size) { a[result] != b[result] }
+
+  if a.is_empty() or b.is_empty() or a[0] != b[0] { 0 } else { 1 + fork_depth(a[1..], b[1..]) }
+}
+
 // What a path becomes when the node at another is removed, which moves its later siblings left.
 pub spec fn path_after_removal(path: [Int], removed: [Int]) -> [Int] {
   index = removed.last() else return path
@@ -44,6 +52,22 @@ pub spec fn is_lawful<T: Owned + Copy, E>(
         identical(children_of(built), children) and every others: List<T> {
           identical(rebuilt(built, others, rebuild), rebuilt(node, others, rebuild))
         }
+      }
+    }
+  }
+}
+
+// Whether `lenient` builds the same node as `rebuild` wherever that accepts one, and gives a node
+// back when it's given its own children. It can stand in where `rebuild` would refuse.
+pub spec fn is_lenient_twin<T: Owned + Copy, E>(
+  lenient: Rebuild<T, E>,
+  children_of: ChildrenOf<T>,
+  rebuild: Rebuild<T, E>,
+) -> Bool {
+  every node: T {
+    identical(rebuilt(node, children_of(node), lenient), some(node)) and every children: List<T> {
+      if rebuilt(node, children, rebuild) is some(built) {
+        identical(rebuilt(node, children, lenient), some(built))
       }
     }
   }

@@ -1,6 +1,9 @@
 // What rearrangements do to the cursor and to the whole tree.
 import ../zipper { ChildrenOf, Rebuild, Zipper }
-import ./plain { child_count, is_lawful, is_under, parent_path, path_after_removal, sibling_path }
+import ./plain {
+  child_count, fork_depth, is_lawful, is_lenient_twin, is_under, parent_path, path_after_removal,
+  sibling_path,
+}
 
 pub type Rearrangement = move_to(List<Int>, Int) | move_earlier | move_later | indent | outdent
 
@@ -19,6 +22,15 @@ spec fn destination<T: Owned + Copy>(
     :move_later => sibling_path(from, 2)
     :indent => sibling_path(from, -1) + [try child_count(root, sibling_path(from, -1), children_of)]
     :outdent => if from.size < 2 { none } else { sibling_path(parent_path(from), 1) }
+  }
+}
+
+spec fn new_parent(from: [Int], how: Rearrangement) -> [Int] {
+  match how {
+    :move_to(parent, _) => parent
+    :move_earlier | :move_later => parent_path(from)
+    :indent => sibling_path(from, -1)
+    :outdent => parent_path(parent_path(from))
   }
 }
 
@@ -84,15 +96,30 @@ pub fn reach_destination<T: Owned + Copy, E>(
   proof if is_lawful(children_of, rebuild)
       and cursor.is_in_step(children_of)
       and cursor.whole(rebuild) is some(root) {
-    parent: [Int] = match how {
-      :move_to(path, _) => path
-      :move_earlier | :move_later => parent_path(from)
-      :indent => sibling_path(from, -1)
-      :outdent => parent_path(parent_path(from))
-    }
-
-    zipper.paths_match_tree(cursor, root, parent, children_of, rebuild)
+    zipper.paths_match_tree(cursor, root, new_parent(from, how), children_of, rebuild)
   }
 
   rearrange(edit cursor, how, children_of, rebuild)
+}
+
+// The harm that a rearrangement must never do, wherever it goes: to lose, double or disturb another
+// node. Taking the focus out afterward leaves just the tree that taking it out before would have.
+// `rebuild` might refuse that tree, so this builds it with a twin that needn't.
+pub fn spare_the_rest<T: Owned + Copy, E>(
+  edit cursor: Zipper<T>,
+  how: Rearrangement,
+  children_of: ChildrenOf<T>,
+  rebuild: Rebuild<T, E>,
+  lenient: Rebuild<T, E>,
+) fails E {
+  claim if is_lenient_twin(lenient, children_of, rebuild) {
+    identical(cursor.without_focus(lenient), (old cursor).without_focus(lenient))
+  }
+
+  spec before = cursor
+  has_moved = rearrange(edit cursor, how, children_of, rebuild)
+  proof if has_moved and is_lenient_twin(lenient, children_of, rebuild) {
+    fork = fork_depth(new_parent(before.path(), how), before.path())
+    zipper.forking_keeps_the_rest(before, cursor, fork, children_of, rebuild, lenient)
+  }
 }
