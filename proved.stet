@@ -44,6 +44,8 @@ fn call_laws<T: Owned + Copy, E>(
   _ = views.look(cursor, children_of, rebuild)
   for move in inputs.moves { rebuilds.watch_move(edit cursor, move, children_of, rebuild) }
   rebuilds.watch_edit(edit cursor, inputs.change, inputs.root, children_of, rebuild)
+  _ = rebuilds.watch_jump(edit cursor, inputs.path, children_of, rebuild)
+  _ = rebuilds.watch_rearrangement(edit cursor, inputs.how, children_of, rebuild)
   _ = rebuilds.watch_tree(cursor, rebuild)
 
   // Nothing needs this lemma. It's cited so that it's proved for each tree.

@@ -2,6 +2,7 @@
 import ../zipper { AtRoot, ChildrenOf, Rebuild, Zipper }
 import ./edits { Edit, make_edit }
 import ./moves { Move, make_move }
+import ./rearrangements { Rearrangement, rearrange }
 
 // A claim can't name the calls of a parameter, so these laws pass each one through here.
 fn call_rebuild<T: Owned + Copy, E>(node: T, take children: List<T>, rebuild: Rebuild<T, E>) -> T
@@ -63,4 +64,33 @@ pub fn watch_tree<T: Owned + Copy, E>(cursor: Zipper<T>, rebuild: Rebuild<T, E>)
   claim before call_rebuild<T>(node, _, _) { is_among(node, cursor.waiting()) }
 
   cursor.tree((node, take children) => call_rebuild(node, children, rebuild))
+}
+
+// A jump to a path that leads nowhere rebuilds nothing.
+pub fn watch_jump<T: Owned + Copy, E>(
+  edit cursor: Zipper<T>,
+  path: [Int],
+  children_of: ChildrenOf<T>,
+  rebuild: Rebuild<T, E>,
+) -> Bool fails E {
+  claim if succeeds and not result { call_rebuild<T> never called }
+
+  cursor.go_to(path, children_of, (node, take children) => call_rebuild(node, children, rebuild))
+}
+
+// Nor does an impossible rearrangement.
+pub fn watch_rearrangement<T: Owned + Copy, E>(
+  edit cursor: Zipper<T>,
+  how: Rearrangement,
+  children_of: ChildrenOf<T>,
+  rebuild: Rebuild<T, E>,
+) -> Bool fails E {
+  claim if succeeds and not result { call_rebuild<T> never called }
+
+  rearrange(
+    edit cursor,
+    how,
+    children_of,
+    (node, take children) => call_rebuild(node, children, rebuild),
+  )
 }
