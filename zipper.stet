@@ -362,6 +362,8 @@ pub fn Zipper.move_to<T: Owned + Copy, E>(
   children_of: ChildrenOf<T>,
   rebuild: Rebuild<T, E>,
 ) -> Bool fails E {
+  claim if succeeds and result { @path() == path_after_removal(parent + [gap], old @path()) }
+
   fork = @shared_depth(parent)
   if fork == @levels.size { return false }
   if fork == parent.size { return @move_to_ancestor(fork, gap, rebuild) }
@@ -378,12 +380,16 @@ pub fn Zipper.move_to<T: Owned + Copy, E>(
 
 // Trades the focus with its previous sibling, and stays on it. Returns false if there isn't one.
 pub fn Zipper.move_earlier<T: Owned + Copy, E>(edit self, rebuild: Rebuild<T, E>) -> Bool fails E {
+  claim if succeeds and result { @path() == sibling_path(old @path(), -1) }
+
   level = @levels.last() else return false
   @move_to_ancestor(@levels.size - 1, level.left.size - 1, rebuild)
 }
 
 // Trades the focus with its next sibling, and stays on it. Returns false if there isn't one.
 pub fn Zipper.move_later<T: Owned + Copy, E>(edit self, rebuild: Rebuild<T, E>) -> Bool fails E {
+  claim if succeeds and result { @path() == sibling_path(old @path(), 1) }
+
   level = @levels.last() else return false
   @move_to_ancestor(@levels.size - 1, level.left.size + 2, rebuild)
 }
@@ -395,6 +401,10 @@ pub fn Zipper.indent<T: Owned + Copy, E>(
   children_of: ChildrenOf<T>,
   rebuild: Rebuild<T, E>,
 ) -> Bool fails E {
+  claim if succeeds and result {
+    parent_path(@path()) == sibling_path(old @path(), -1) and not @has_next_sibling()
+  }
+
   level = @levels.last() else return false
   sibling = level.left.last() else return false
   below = Level { parent: sibling, left: children_of(sibling), right: [] }
@@ -405,6 +415,8 @@ pub fn Zipper.indent<T: Owned + Copy, E>(
 // Makes the focus the next sibling of its parent, which keeps its other children, and stays on it.
 // Returns false for the root and its children.
 pub fn Zipper.outdent<T: Owned + Copy, E>(edit self, rebuild: Rebuild<T, E>) -> Bool fails E {
+  claim if succeeds and result { @path() == sibling_path(parent_path(old @path()), 1) }
+
   if @levels.size < 2 { return false }
   depth = @levels.size - 2
   @move_to_ancestor(depth, @levels[depth].left.size + 1, rebuild)
@@ -465,10 +477,12 @@ fn Zipper.relocate<T: Owned + Copy, E>(
   }
 
   children = @children_without_focus(fork, rebuild)
+
+  // Taking the focus out moves its later siblings one place to the left.
   is_shifted = fork == @levels.size - 1 and index > @levels[fork].left.size
   var level =
     Level.at_gap(@levels[fork].parent, children, if is_shifted { index - 1 } else { index })
-  if not below.is_empty() { _ = level.right.pop() }
+  if not below.is_empty() { _ = level.right.pop() }  // That child is the next level's parent.
   below.insert(0, level)
 
   // This only asks whether `rebuild` accepts the new ancestors. It may sort or collapse them, and
@@ -488,6 +502,10 @@ fn Zipper.children_without_focus<T: Owned + Copy, E>(
   rebuild: Rebuild<T, E>,
 ) -> List<T> fails E {
   require depth < @levels.size
+  claim if succeeds {
+    result.size == @levels[depth].last_index() + (if depth == @levels.size - 1 { 0 } else { 1 })
+  }
+
   claim if succeeds {
     identical(remaining_children(@levels[depth..], rebuild), some(result[..]))
   }
@@ -596,6 +614,8 @@ fn Level.at_gap(take parent: T, take children: List<T>, gap: Int) -> Level<T> {
 
 // All of the level's children from left to right, with `child` between the siblings.
 fn Level.around(self, take child: T) -> List<T> {
+  claim result.size == @left.size + 1 + @right.size
+
   var children = copy @left
   children.push(child)
   children.append(@right.reversed())
