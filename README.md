@@ -1,5 +1,5 @@
 # zipper
-A cursor for navigating, editing and walking any tree that you can take apart and rebuild. It remembers the way back to the root, and never changes the original tree. It's a plain value, so you can keep a copy for undo, or pause a walk, make an edit and resume.
+A cursor for navigating, editing, rearranging and walking any tree that you can take apart and rebuild. It remembers the way back to the root, and never changes the original tree. It's a plain value, so you can keep a copy for undo, or pause a walk, make an edit and resume.
 
 Add it with `stet add DIR local/zipper`, where DIR is this folder. Then write two functions for your tree: one that lists a node's children, and one that rebuilds a node with new children. A node has to be copyable and own its data, so it can hold a `Text` or an offset into your source, but not a `Str`.
 
@@ -65,12 +65,29 @@ Removing the root, or giving it a sibling, fails with `AtRoot` and changes nothi
 | `remove(rebuild)` | Lands on the next sibling, or else the previous one, or else the parent. The result has the removed `subtree`, and a `landing` of `:right`, `:left` or `:parent`. |
 | `remove_and_skip(rebuild)` | Goes where `skip` would have. If there's no such node, it still removes the focus, lands as `remove` does, and returns false. |
 
+A rearrangement moves the focus with all that's below it, stays on it, and returns true. If it's impossible, as each one is for the root, it returns false, changes nothing and rebuilds nothing.
+
+| To rearrange | The focus | It's impossible if |
+|-|-|-|
+| `move_to(parent, gap, children_of, rebuild)` | Goes into a gap among the children of the node at the path `parent`. Gap 0 is before the first, and their count is after the last. Both are read before the move, with the focus still in the tree. | There's no such parent or gap, the parent is the focus or is below it, or the gap is next to the focus. |
+| `move_earlier(rebuild)`, `move_later(rebuild)` | Trades places with the previous or the next sibling. | There's no such sibling. |
+| `indent(children_of, rebuild)` | Becomes the last child of its previous sibling. | There's no such sibling. |
+| `outdent(rebuild)` | Becomes the next sibling of its parent, which keeps its other children. | The parent is the root. |
+
+Unlike an edit, a rearrangement only succeeds if `rebuild` accepts the whole resulting tree, up to the root and with earlier edits included. Otherwise you get its failure at once, and the cursor is as it was. `rebuild` is only asked about the ancestors of the old and the new place, and only as they end up. It's asked about the new ones again when you climb to them or ask for the tree.
+
 **Walks.** A walk has no state but the cursor's position. It visits what you add below or after the focus, and not what you add before it. After a `replace`, `next` goes into the new subtree and `skip` passes over it. To remove during a walk, call `remove_and_skip` in place of `next`, since `remove` may land on a node that was already visited. Stop once it returns false, because a `next` after that may visit nodes again. A walk runs to the end of the whole tree, so to walk just one subtree, make a new cursor on it.
 
-**Nodes with a fixed number of children.** Have `rebuild` fail if a node can't hold the children that it's given, as demo/simplify.stet does. You get that failure from the call that needed the node, and the cursor is as it was before that call. A parent is usually only rebuilt when you climb to it or ask for the tree, so you can remove one operand and insert another in between. Removing an only child rebuilds its parent at once, so `replace` that one instead. Only the ancestors of an edit, and a node that's given a child, are ever rebuilt.
+**A rearrangement is also a jump.** A walk resumes from the new place, so it passes over nodes if you move the focus forward, and meets them again if you move it back. A walk that rearranges a node each time that it meets it may never end.
+
+**Nodes with a fixed number of children.** Have `rebuild` fail if a node can't hold the children that it's given, as demo/simplify.stet does. You get that failure from the call that needed the node, and the cursor is as it was before that call. A parent is usually only rebuilt when you climb to it or ask for the tree, so you can remove one operand and insert another in between. Removing an only child rebuilds its parent at once, so `replace` that one instead. Only the ancestors of an edit or of a rearrangement's two places, and a node that's given a child, are ever rebuilt.
+
+**A `rebuild` that reshapes.** It may sort the children, or put an only child in its parent's place. A rearrangement still goes to the node that the path named, and the focus is still the moved subtree. But the cursor only sees an ancestor's new shape once it climbs to it. Until then, `path`, `go_to` and `move_to` count children as they were before that reshaping, and `tree` shows them after it. So call `to_root` before you use a path that you read from `tree`.
 
 ## What it costs
 `left`, `right`, `replace` and inserting a sibling take constant time (amortized). Going down lists one node's children, and going up rebuilds one node if there's an edit below it. Nothing recurses, so there's no limit on depth. Copying a cursor copies the focus, its ancestors and all of their children.
+
+With `Frozen` children, `go_to` and the rearrangements take time in proportion to the nodes on the old and the new path and their children, whatever the size of the moved subtree. Moving a node from one end to the other of a chain of a million, or of a million siblings, takes well under a second. Even `move_earlier` and `move_later` pay for the whole path, so use `move_to` to go far.
 
 Two things are slow if you repeat them:
 - `append_child` and `prepend_child` list and rebuild all of the focus's children, so 40,000 calls on one node take about 4 s. To add many, go down to a child and call `insert_left` or `insert_right`, which add a million in about 0.1 s.
@@ -88,13 +105,18 @@ For any such functions:
 - `skip` and `remove_and_skip` go to the first subtree that's still ahead, and keep the rest in order. They return false only if there's none. So does `next`, which puts the focus's children first.
 - `insert_right` puts its subtree first among those that are ahead, and a `remove` that lands on the right moves to the first of them. Apart from that, `replace`, `remove` and the calls that add a node leave them as they were.
 - `down`, `up`, `left`, `right`, `to_root` and each edit but `remove_and_skip` leave the cursor at the path that the tables above give. So does a `remove_and_skip` that returns false.
-- A move that returns false, and any call that fails, leaves the cursor exactly as it was.
-- Only the ancestors of an edit, and a node that's given a child, are ever rebuilt.
+- A `go_to` that returns true leaves the cursor at the path that it was given.
+- After a rearrangement that returns true, `tree` succeeds, and the focus is the same subtree, at the path that the tables give.
+- A move or a rearrangement that returns false, and any call that fails, leaves the cursor exactly as it was. A `go_to` or a rearrangement that returns false rebuilds nothing.
+- The moves, the edits and `tree` only rebuild the ancestors of an edit or of a moved subtree, and a node that's given a child.
 - No index in the package goes out of range, and none of its arithmetic overflows.
 
-The rest also needs an ordinary `rebuild`: the node that it returns has just the children that it was given, and rebuilding that node gives the same answer as rebuilding the original would. One that sorts the children, or puts an only child in its parent's place, isn't ordinary. It holds whenever `tree` would succeed before the call:
+If rebuilding a node from its own children always gives that node, or is refused, then a rearrangement never loses, doubles or disturbs another node. Taking the focus out afterward would leave just the tree that taking it out before would have. That holds even where `rebuild` would refuse a tree without the focus.
+
+The rest needs an ordinary `rebuild`: the node that it returns has just the children that it was given, and rebuilding that node gives the same answer as rebuilding the original would. One that sorts the children, or puts an only child in its parent's place, isn't ordinary. It holds whenever `tree` would succeed before the call:
 - Each edit does to the whole tree what plain recursion down the cursor's path would, and fails only if that would. Every other branch stays as it was.
 - The focus is the subtree that the whole tree has at `path()`, and the subtrees that are ahead are the later siblings of the focus and of its ancestors. `right` moves, and `remove` lands on the right, exactly when that tree has a next sibling there.
+- `go_to` returns true exactly when that tree has a node at the path. A rearrangement returns false exactly when it's impossible in that tree, and otherwise fails or reaches its destination.
 
 That an edit can't disturb the original tree or an earlier cursor follows from the language, in which each variable has its own value. It's tested too.
 
@@ -102,6 +124,8 @@ That an edit can't disturb the original tree or an earlier cursor follows from t
 - That the failure you get is the one that `rebuild` gave.
 - That an edit's ancestors are each rebuilt once, and only when the cursor climbs out of them or you ask for the tree.
 - What an edit does to the whole tree while `rebuild` would refuse it, as between removing one operand and inserting another, or when `rebuild` isn't ordinary.
-- The costs. test/large.stet walks and edits wide, deep and balanced trees of a million nodes, but sets no limit on their time or memory.
+- That a rearrangement only asks `rebuild` about the old and the new ancestors, as they end up, and so only fails if the resulting tree is refused.
+- Which jumps and rearrangements are impossible while `rebuild` would refuse the tree or isn't ordinary, and what a rearrangement does to the other nodes when `rebuild` reshapes them.
+- The costs. test/large.stet walks, edits and rearranges trees of a million nodes. It gives each trial of rearrangements ten seconds, but sets no other limit on time or memory.
 
-The first three are checked against a simple model, which also checks every call's answer, path and tree. It runs on generated trees and steps, with plain and with Frozen children, and makes each call of `rebuild` fail in turn. It also runs with a `rebuild` that sorts the children, one that puts an only child in its parent's place, and one that refuses any node without exactly two.
+All but the costs are checked against a simple model, which also checks every call's answer, path and tree. It runs on generated trees and steps, with plain and with Frozen children, and makes each call of `rebuild` fail in turn. It also runs with a `rebuild` that sorts the children, one that puts an only child in its parent's place, and one that refuses any node without exactly two.
