@@ -122,7 +122,7 @@ That an edit can't disturb the original tree or an earlier cursor follows from t
 
 ## What's only tested
 - That the failure you get is the one that `rebuild` gave.
-- That an edit's ancestors are each rebuilt once, and only when the cursor climbs out of them or you ask for the tree.
+- That an edit's ancestors are each rebuilt once, and only when the cursor climbs out of them, you ask for the tree or you rearrange.
 - What an edit does to the whole tree while `rebuild` would refuse it, as between removing one operand and inserting another, or when `rebuild` isn't ordinary.
 - That a rearrangement only asks `rebuild` about the old and the new ancestors, as they end up, and so only fails if the resulting tree is refused.
 - Which jumps and rearrangements are impossible while `rebuild` would refuse the tree or isn't ordinary, and what a rearrangement does to the other nodes when `rebuild` reshapes them.
