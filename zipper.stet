@@ -625,11 +625,14 @@ fn Level.around(self, take child: T) -> List<T> {
 // Follows a path from the level's parent into one of the siblings, and returns a cursor whose root
 // is that sibling. It's none if there's no such sibling, or no such node in it.
 fn Level.branch(self, path: [Int], children_of: ChildrenOf<T>) -> Zipper<T>? {
+  // `move_to` needs these bounds to prove a guard. They're a claim of their own, since an installed
+  // copy's check can't use them for that if they're joined to the longer one below.
+  claim if result is not none {
+    path.size > 0 and 0 <= path[0] <= @last_index() and path[0] != @left.size
+  }
+
   claim if result is some(cursor) {
-    path.size > 0
-      and 0 <= path[0] <= @last_index()
-      and path[0] != @left.size
-      and cursor.holds_unedited(@children(@parent)[path[0]])
+    cursor.holds_unedited(@children(@parent)[path[0]])
       and cursor.is_in_step(children_of)
       and cursor.path() == path[1..]
   }
