@@ -1,7 +1,7 @@
 # Notes
 
 ## Open questions
-- Which tree does a path count in, if `rebuild` sorts or collapses children? Today it's the tree as the cursor sees it, in which an edited ancestor isn't reshaped until the cursor climbs out of it. So after an edit or a rearrangement, `path()`, `go_to` and `move_to` agree with each other, but may not agree with what `tree` returns. To count in that tree, an impossible call would have to rebuild, and the cursor would have to compare nodes to find its focus again.
+None.
 
 SPEC.md leaves two choices to the builder, and README.md gives both: where the focus lands after a removal, and how a walk skips a subtree.
 

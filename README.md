@@ -82,7 +82,7 @@ Unlike an edit, a rearrangement only succeeds if `rebuild` accepts the whole res
 
 **Nodes with a fixed number of children.** Have `rebuild` fail if a node can't hold the children that it's given, as demo/simplify.stet does. You get that failure from the call that needed the node, and the cursor is as it was before that call. A parent is usually only rebuilt when you climb to it or ask for the tree, so you can remove one operand and insert another in between. Removing an only child rebuilds its parent at once, so `replace` that one instead. Only the ancestors of an edit or of a rearrangement's two places, and a node that's given a child, are ever rebuilt.
 
-**A `rebuild` that reshapes.** It may sort the children, or put an only child in its parent's place. A rearrangement still goes to the node that the path named, and the focus is still the moved subtree. But the cursor only sees an ancestor's new shape once it climbs to it. Until then, `path`, `go_to` and `move_to` count children as they were before that reshaping, and `tree` shows them after it. So call `to_root` before you use a path that you read from `tree`.
+**A `rebuild` that reshapes.** It may sort the children, or put an only child in its parent's place. A rearrangement still goes to the node that the path named, and the focus is still the moved subtree. But paths count in the tree as the cursor sees it, and an edited ancestor only takes its new shape once the cursor climbs to it. Until then, `path`, `go_to` and `move_to` count children as they were before that reshaping, and `tree` shows them after it. So call `to_root` before you use a path that you read from `tree`.
 
 ## What it costs
 `left`, `right`, `replace` and inserting a sibling take constant time (amortized). Going down lists one node's children, and going up rebuilds one node if there's an edit below it. Nothing recurses, so there's no limit on depth. Copying a cursor copies the focus, its ancestors and all of their children.

@@ -190,6 +190,16 @@ test "the focus is the moved subtree, even if its new ancestors sort their child
   expect cursor.focus == tree("a")
 }
 
+test "a path counts in the tree as the cursor sees it, until it climbs to a sorted ancestor" {
+  var cursor = cursor_at(sample, [2, 0])
+  expect cursor.move_to([0], 0, children_of, sort) and cursor.path() == [0, 0]
+  expect cursor.tree(sort) == tree("r(a(x y z) b c)")
+  expect cursor.go_to([0, 0], children_of, sort) and cursor.focus == tree("z")
+
+  cursor.to_root(sort)
+  expect cursor.go_to([0, 2], children_of, sort) and cursor.focus == tree("z")
+}
+
 test "a rearrangement disturbs neither the original tree nor an earlier cursor" {
   original = tree(sample)
   var cursor = Zipper.new(original)
