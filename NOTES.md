@@ -16,3 +16,4 @@ SPEC.md leaves two choices to the builder, and README.md gives both: where the f
 8. My `rebuild` is only called on the ancestors of an edit, and on a node that I give a child. A rearrangement only calls it on the ancestors of the old and the new place, and only as they end up.
 9. A rearrangement never loses or doubles a node. The subtree arrives whole, and all other nodes keep their parents and their order, unless my `rebuild` reshapes them.
 10. A rearrangement happens whole or not at all: after true I can get the whole tree, and after false or a failure my cursor is exactly as it was.
+11. I can add the package to my program as README.md says, with no error, on a machine that has never proved it.

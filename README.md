@@ -129,3 +129,5 @@ That an edit can't disturb the original tree or an earlier cursor follows from t
 - The costs. test/large.stet walks, edits and rearranges trees of a million nodes. It gives each trial of rearrangements ten seconds, but sets no other limit on time or memory.
 
 All but the costs are checked against a simple model, which also checks every call's answer, path and tree. It runs on generated trees and steps, with plain and with Frozen children, and makes each call of `rebuild` fail in turn. It also runs with a `rebuild` that sorts the children, one that puts an only child in its parent's place, and one that refuses any node without exactly two.
+
+Installing is tested too, each time in a new program with an empty cache. The scripts in test/ add the package, upgrade to it, check that the installed copy's guards are all proved, run the example above, and release a program that uses it. slow/claims.sh proves the installed copy's claims. It takes about a minute, so `stet test --scripts` leaves it out: run it from this folder after changing the code or a claim.
