@@ -9,7 +9,7 @@ SPEC.md leaves two choices to the builder, and README.md gives both: where the f
 1. My original tree, and any cursor that I kept, stay as they were whatever I edit or rearrange.
 2. If I only move about, I get back the tree that I started with.
 3. An unedited walk visits each node once, in the order that plain recursion would.
-4. An impossible move or rearrangement is reported, changes nothing and rebuilds nothing.
+4. An impossible move or rearrangement is reported, changes nothing and rebuilds nothing. A search that finds no match is an impossible move.
 5. An edit changes just the place that I made it at, and no later move loses it.
 6. A walk that I pause and edit carries on from there, and misses nothing that was still ahead. A rearrangement is also a jump, so after one the walk carries on from the new place.
 7. If my `rebuild` refuses a node's new children, I get its failure, and the cursor is as it was.
@@ -17,3 +17,4 @@ SPEC.md leaves two choices to the builder, and README.md gives both: where the f
 9. A rearrangement never loses or doubles a node. The subtree arrives whole, and all other nodes keep their parents and their order, unless my `rebuild` reshapes them.
 10. A rearrangement happens whole or not at all: after true I can get the whole tree, and after false or a failure my cursor is exactly as it was.
 11. I can add the package to my program as README.md says, with no error, on a machine that has never proved it.
+12. A search that answers true leaves me on the first match after the focus, with the same path and the same whole tree as if I had walked there step by step.
