@@ -22,6 +22,9 @@ pub type ChildrenOf<T> = fn(T) -> List<T>
 // failing, and then the call that it was passed to fails too, and changes nothing.
 pub type Rebuild<T, E> = fn(T, take List<T>) -> T fails E
 
+// Says whether a node is one that a search is looking for.
+pub type Matches<T> = fn(T) -> Bool
+
 // A position in a tree, with the way back to the root. A copy is independent of the original.
 pub type Zipper<T: Owned + Copy> {
   // The subtree that the cursor is on.
@@ -315,6 +318,32 @@ pub fn Zipper.skip<T: Owned + Copy, E>(edit self, rebuild: Rebuild<T, E>) -> Boo
   fork = @nearest_fork() else return false
   @climb_to(fork + 1, rebuild)
   @right()
+}
+
+// Walks on to the first node after the focus that matches, and asks about each node on the way
+// once. Returns false, and stays where it is, if the walk would end first.
+pub fn Zipper.find_next<T: Owned + Copy, E>(
+  edit self,
+  matches: Matches<T>,
+  children_of: ChildrenOf<T>,
+  rebuild: Rebuild<T, E>,
+) -> Bool fails E {
+  // The match is found before the cursor moves, so a miss or a refusal leaves nothing to undo.
+  // Keeping a copy to go back to would make each search pay for every ancestor and sibling.
+  if find_below(@focus, matches, children_of) is some(branch) {
+    @enter(branch)
+    return true
+  }
+
+  for fork in reverse 0..@levels.size {
+    (index, below) = @levels[fork].find_later(matches, children_of) else continue
+    @climb_to(fork + 1, rebuild)
+    @step_to(index)
+    if take below is some(branch) { @enter(branch) }
+    return true
+  }
+
+  false
 }
 
 // Removes the focus during a walk, and moves to the node that `skip` would have. If there's none,
@@ -647,6 +676,18 @@ fn Level.branch(self, path: [Int], children_of: ChildrenOf<T>) -> Zipper<T>? {
   descend(sibling, path[1..], children_of)
 }
 
+// Returns the index of the first later sibling that matches or has a match below it. In the second
+// case it also returns a cursor on that match, whose root is the sibling.
+fn Level.find_later(self, matches: Matches<T>, children_of: ChildrenOf<T>) -> (Int, Zipper<T>?)? {
+  for at, sibling in reverse @right {
+    index = @last_index() - at
+    if matches(sibling) { return (index, none) }
+    if find_below(sibling, matches, children_of) is some(branch) { return (index, branch) }
+  }
+
+  none
+}
+
 // The index of the parent's last child.
 fn Level.last_index(self) -> Int { @left.size + @right.size }
 
@@ -665,6 +706,23 @@ fn descend<T: Owned + Copy>(take root: T, path: [Int], children_of: ChildrenOf<T
 
   cursor
 }
+
+// Returns a cursor on the first match below the root of a tree, if there is one.
+fn find_below<T: Owned + Copy>(
+  take root: T,
+  matches: Matches<T>,
+  children_of: ChildrenOf<T>,
+) -> Zipper<T>? {
+  var cursor = Zipper.new(root)
+  while cursor.next(children_of, unchanged) {
+    if matches(cursor.focus) { return cursor }
+  }
+
+  none
+}
+
+// Stands in for `rebuild` on a cursor that has no edits, and so never calls it.
+fn unchanged<T: Owned + Copy>(node: T, take _children: List<T>) -> T { node }
 
 // Rebuilds each level's parent around a subtree, innermost first, and returns the outermost. This
 // only reads the levels, so that a `rebuild` that fails partway up can't leave a cursor half moved.

@@ -1,0 +1,89 @@
+import zipper { Zipper }
+import ./trees {
+  Locked, Tree, children_of, cursor_at, preorder, rebuild, rebuild_unlocked, refuse, tree,
+}
+
+const sample = "r(a(x y) b c(z))"
+
+fn find(edit cursor: Zipper<Tree>, label: Str) -> Bool {
+  cursor.find_next(node => node.label == label, children_of, rebuild)
+}
+
+test "a search lands on its match, and leaves the tree as it was" {
+  var cursor = cursor_at(sample, [])
+  expect find(edit cursor, "z") and cursor.path() == [2, 0]
+  expect cursor.tree(rebuild) == tree(sample)
+}
+
+test "searching again gives the next match, and doesn't wrap round" {
+  var cursor = cursor_at("r(x(x y) b(x) x)", [])
+  paths: List<List<Int>> = [[0], [0, 0], [1, 0], [2]]
+  for path in paths { expect find(edit cursor, "x") and cursor.path() == path }
+  expect not find(edit cursor, "x")
+}
+
+test "a search asks only about the nodes after the focus, up to its match" {
+  var cursor = cursor_at(sample, [0, 1]), asked = ""
+  is_found = cursor.find_next(node => {
+    asked.add(node.label)
+    not node.children.is_empty()
+  }, children_of, rebuild)
+
+  expect is_found and cursor.focus.label == "c" and cursor.path() == [2]
+  expect asked == "bc"
+}
+
+test "searches that accept any node make a walk" {
+  var cursor = cursor_at(sample, [])
+  for label in ["a", "x", "y", "b", "c", "z"] {
+    expect cursor.find_next(_ => true, children_of, rebuild) and cursor.focus.label == label
+  }
+}
+
+test "a search sees what was added after the focus, and not before it" {
+  var cursor = cursor_at(sample, [0, 0])
+  cursor.insert_left(tree("q"))
+  cursor.insert_right(tree("p(q)"))
+  expect find(edit cursor, "q") and cursor.path() == [0, 2, 0]
+  expect cursor.tree(rebuild) == tree("r(a(q x p(q) y) b c(z))")
+}
+
+test "a search goes into a replacement, and keeps it on the way out" {
+  var cursor = cursor_at(sample, [0, 0])
+  cursor.replace(tree("w(v)"))
+  expect find(edit cursor, "v") and cursor.path() == [0, 0, 0]
+  expect find(edit cursor, "z") and cursor.path() == [2, 0]
+  expect cursor.tree(rebuild) == tree("r(a(w(v) y) b c(z))")
+}
+
+test "a search with no match asks about every later node, in order" (root: Tree) {
+  var cursor = Zipper.new(root), asked = List<Tree>()
+  is_found = cursor.find_next(node => {
+    asked.push(node)
+    false
+  }, children_of, refuse)
+
+  expect not is_found and asked == preorder(root)[1..]
+}
+
+test "a search with no match changes nothing and rebuilds nothing" {
+  var cursor = cursor_at(sample, [0, 0])
+  cursor.replace(tree("w(v)"))
+  before = copy cursor
+  expect not cursor.find_next(node => node.label == "w", children_of, refuse)
+  expect cursor == before
+}
+
+test "a search whose rebuild fails on the way to its match leaves the cursor as it was" {
+  var cursor = cursor_at("r(locked(a(x y) b) c(z))", [0, 0, 0])
+  cursor.replace(tree("w(v)"))
+  before = copy cursor
+  expect cursor.find_next(node => node.label == "z", children_of, rebuild_unlocked) fails Locked {
+    label: "locked",
+  }
+
+  expect cursor == before
+
+  // A match that's inside the refused node doesn't need it.
+  expect cursor.find_next(node => node.label == "b", children_of, rebuild_unlocked)
+}
