@@ -8,6 +8,9 @@ type Index = Int where -1 <= it <= 3
 // where few generated lists would.
 data Target { node: u8, child: Index? = none }
 
+// How many nodes a search's test says no to, before it says yes.
+type Misses = Int where 0 <= it <= 8
+
 type Step =
   | down(Index)
   | up
@@ -17,6 +20,7 @@ type Step =
   | right
   | next
   | skip
+  | find_next(Misses)
   | replace
   | insert_left
   | insert_right
@@ -29,7 +33,8 @@ type Step =
 type Gap = Int where -1 <= it <= 4
 type Rearrangement = move_to(Target, Gap) | move_earlier | move_later | indent | outdent
 
-type Answer = done | moved(Bool) | removed(Tree, Landing) | at_root
+// A search's answer includes the nodes that its test was asked about.
+type Answer = done | moved(Bool) | searched(Bool, List<Tree>) | removed(Tree, Landing) | at_root
 
 data Model {
   root: Tree,
@@ -77,7 +82,7 @@ fn Model.take_step(edit self, step: Step, subtree: Tree) -> (Answer, List<List<I
   start = copy @path
   answer = @apply(step, subtree)
   match step {
-    :down(_) | :up | :to_root | :go_to(_) | :left | :right | :next | :skip => {}
+    :down(_) | :up | :to_root | :go_to(_) | :left | :right | :next | :skip | :find_next(_) => {}
     :rearrange(_) => {}  // It has noted what's waiting, since it may change those nodes' paths.
     else => @waiting = ancestors_of(start)
   }
@@ -107,6 +112,12 @@ fn Model.go_to_first(edit self, matches: fn([Int]) -> Bool) -> Bool {
   @go_to(path)
 }
 
+fn Model.find_next(edit self, misses: Misses) -> Answer {
+  later = paths_in(@root).filter(path => path > @path)
+  asked = later.first_items(misses + 1).map(path => node_at(@root, path))
+  :searched(later.get(misses) is some(path) and @go_to(path), asked)
+}
+
 fn Model.apply(edit self, step: Step, subtree: Tree) -> Answer {
   here = copy @path
   match step {
@@ -114,6 +125,7 @@ fn Model.apply(edit self, step: Step, subtree: Tree) -> Answer {
     :go_to(target) => return :moved(@go_to(target.path_in(@root)))
     :next => return :moved(@go_to_first(path => path > here))
     :skip => return :moved(@go_to_first(path => path > here and not is_within(path, here)))
+    :find_next(misses) => return @find_next(misses)
     :rearrange(how) => return :moved(@rearrange(how))
     :to_root => @path = []
     :replace => change_at(edit @root, here, node => node = subtree)
@@ -241,6 +253,15 @@ fn apply<T: TestTree>(
       :right => return :moved(cursor.right())
       :next => return :moved(cursor.next(T.child_list, remake))
       :skip => return :moved(cursor.skip(remake))
+      :find_next(misses) => {
+        var asked = List<Tree>()
+        is_found = cursor.find_next(node => {
+          asked.push(node.plain())
+          asked.size > misses
+        }, T.child_list, remake)
+
+        return :searched(is_found, asked)
+      }
       :remove_and_skip => return :moved(cursor.remove_and_skip(remake))
       :remove => {
         removal = cursor.remove(remake)
@@ -303,7 +324,8 @@ fn take_step<T: TestTree>(edit cursor: Zipper<T>, edit model: Model, step: Step,
     }
 
     expect answer == expected and rebuilt == due and allowed == due.size
-    if answer is :at_root or (answer is :moved(false) and step is not :remove_and_skip) {
+    if answer is :at_root | :searched(false, _)
+        or (answer is :moved(false) and step is not :remove_and_skip) {
       expect cursor == before
     }
 
@@ -340,7 +362,7 @@ fn compare_both(root: Tree, start: [Int], steps: [Step]) {
 const sample = "a(b(c(d(e)) f(g h i)) j k(l(m n)))"
 
 test "any steps from any node agree with the model" (root: Tree, pick: u8, steps: List<Step>) {
-  set_time_limit(120s)
+  set_time_limit(480s)
 
   // Generated trees are often tiny, so each run also tries one that has depth.
   for start in [root, tree(sample)] {
@@ -494,6 +516,59 @@ test "a jump from any node to any path agrees with the model" {
       }
     }
   }
+}
+
+test "a search from any node to any later one agrees with the model" {
+  for prelude in preludes {
+    for misses in 0..=8 {
+      compare_everywhere(prelude + [:find_next(misses), :find_next(1), :up])
+    }
+  }
+}
+
+test "a search gives the cursor or the failure that a walk to its match would" {
+  quirk = each(Quirk.all)
+  root = tree(each(sample, binary_sample))
+  for start in paths_in(root) {
+    for prelude in preludes {
+      var paused = Zipper.new(root)
+      for index in start { expect paused.down(Tree.child_list, index) }
+      for number, step in prelude {
+        _ = apply(edit paused, root, step, subtree_for(number), Tree.with_children)
+      }
+
+      var guide = copy paused
+      while guide.next(Tree.child_list, Tree.with_children) {
+        compare_with_walk(paused, guide.focus, (node, take children) => {
+          rebuild_with(quirk, node, children)
+        })
+      }
+    }
+  }
+}
+
+// Goes from `paused` to a later node, both by a search and step by step.
+fn compare_with_walk(
+  paused: Zipper<Tree>,
+  wanted: Tree,
+  remake: fn(Tree, take List<Tree>) -> Tree fails Locked,
+) {
+  var searcher = copy paused, walker = copy paused
+  while walker.focus != wanted {
+    has_moved = walker.next(Tree.child_list, remake) catch refusal {
+      _ = searcher.find_next(node => node == wanted, Tree.child_list, remake) catch failure {
+        expect failure == refusal and searcher == paused
+        return
+      }
+
+      panic("the search left a node that rebuild refuses")
+    }
+
+    expect has_moved
+  }
+
+  expect searcher.find_next(node => node == wanted, Tree.child_list, remake)
+  expect searcher == walker
 }
 
 test "a move from any node to any gap agrees with the model" {
