@@ -1,5 +1,5 @@
-// Walks, edits and rearranges trees of a million nodes. A call that recursed would overflow the
-// stack on the deep one, and a step that visited every sibling or ancestor wouldn't finish.
+// Walks, searches, edits and rearranges trees of a million nodes. Recursion would overflow
+// the stack on the deep one, and a step that visited every sibling or ancestor wouldn't finish.
 import zipper { Zipper }
 
 const size = 1_000_000
@@ -76,7 +76,8 @@ fn ensure(holds: Bool, what: Str) {
   if not holds { panic("it isn't true that {what}") }
 }
 
-// Runs a trial, and holds it to the ten seconds that a rearrangement of this size may take.
+// Runs a trial, and holds it to the ten seconds that rearranging or searching at this size may
+// take.
 fn timed(name: Str, trial: fn()) {
   started = Clock.monotonic()
   trial()
@@ -121,6 +122,39 @@ fn shuffle_a_large_subtree() {
   ensure(numbers_in(cursor.tree(rebuild)) == [-1, -2] + numbers_in(wide()), "it's all there")
 }
 
+// These wouldn't finish if a search copied the cursor, or paid for its whole path.
+fn replace_each_even_leaf() {
+  var cursor = Zipper.new(node(0, List.filled_by(size, index => node(index + 1, []))))
+  for _ in 0..size / 2 {
+    ensure(cursor.find_next(leaf => leaf.number % 2 == 0, children_of, rebuild), "one is found")
+    cursor.replace(node(-1, []))
+  }
+
+  ensure(cursor.path() == [size - 1], "the last match is the last leaf")
+  numbers = [0] + List.filled_by(size, index => if index % 2 == 0 { index + 1 } else { -1 })
+  ensure(numbers_in(cursor.tree(rebuild)) == numbers, "just the even ones were replaced")
+}
+
+fn find_each_odd_link() {
+  var cursor = Zipper.new(deep())
+  for _ in 0..size / 2 {
+    ensure(cursor.find_next(link => link.number % 2 == 1, children_of, rebuild), "one is found")
+  }
+
+  ensure(cursor.depth() == size - 1, "the last match is the deepest")
+}
+
+fn search_from_end_to_end() {
+  for root in [wide(), deep(), balanced(0, size)] {
+    var cursor = Zipper.new(root)
+    ensure(cursor.down(children_of), "the root has a child")
+    ensure(not cursor.find_next(_ => false, children_of, rebuild), "nothing matches")
+    ensure(cursor.path() == [0], "a miss stays where it was")
+    is_found = cursor.find_next(last => last.number == size - 1, children_of, rebuild)
+    ensure(is_found and not cursor.next(children_of, rebuild), "the last node is found")
+  }
+}
+
 fn main() {
   check("wide", wide(), leaf_count: size - 1)
   check("deep", deep(), leaf_count: 1)
@@ -129,4 +163,7 @@ fn main() {
   timed("rearranging a chain", lift_the_deepest_and_put_it_back)
   timed("rearranging a row", move_the_first_leaf_to_the_end)
   timed("moving a large subtree 40,000 times", shuffle_a_large_subtree)
+  timed("searching a row 500,000 times", replace_each_even_leaf)
+  timed("searching a chain 500,000 times", find_each_odd_link)
+  timed("searching three whole trees twice", search_from_end_to_end)
 }
