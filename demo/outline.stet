@@ -11,13 +11,9 @@ fn heading(title: Str, take subheadings: List<Heading> = []) -> Heading {
 fn children_of(node: Heading) -> List<Heading> { node.subheadings.value }
 fn rebuild(node: Heading, take children: List<Heading>) -> Heading { heading(node.title, children) }
 
-// Walks on to a heading. Returns false if the walk ends first.
+// Walks on to the next heading with this title. Returns false if there isn't one.
 fn seek(edit cursor: Zipper<Heading>, title: Str) -> Bool {
-  while cursor.focus.title != title {
-    if not cursor.next(children_of, rebuild) { return false }
-  }
-
-  true
+  cursor.find_next(node => node.title == title, children_of, rebuild)
 }
 
 // Drags the heading at one path to a gap under another, as a mouse would. Returns false if either
