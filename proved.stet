@@ -8,7 +8,7 @@ import ./laws/rearrangements { Rearrangement }
 import ./laws/rebuilds
 import ./laws/views
 import ./laws/walks
-import ./zipper { ChildrenOf, Rebuild, Zipper }
+import ./zipper { ChildrenOf, Matches, Rebuild, Zipper }
 
 // Values to call the laws with. Each law is proved for all of its arguments, and not just these.
 pub data Inputs<T: Owned + Copy> {
@@ -26,25 +26,33 @@ spec fn Inputs.is_valid(self, children_of: ChildrenOf<T>) -> Bool {
 
 fn call_laws<T: Owned + Copy, E>(
   inputs: Inputs<T>,
+  matches: Matches<T>,
   children_of: ChildrenOf<T>,
   rebuild: Rebuild<T, E>,
   lenient: Rebuild<T, E>,
 ) fails zipper.AtRoot | E {
   proved require inputs.is_valid(children_of)
 
-  _ = moves.wander(inputs.root, inputs.moves, children_of, rebuild)
+  _ = moves.wander(inputs.root, inputs.moves, matches, children_of, rebuild)
   _ = walks.walk(inputs.root, inputs.height, children_of, rebuild)
 
   var cursor = views.start(inputs.root, children_of, rebuild)
-  for move in inputs.moves { moves.make_move(edit cursor, move, children_of, rebuild) }
+  for move in inputs.moves {
+    moves.make_move(edit cursor, move, matches, children_of, rebuild)
+  }
+
   edits.make_edit(edit cursor, inputs.change, inputs.root, children_of, rebuild)
   _ = rearrangements.reach_destination(edit cursor, inputs.how, children_of, rebuild)
   rearrangements.spare_the_rest(edit cursor, inputs.how, children_of, rebuild, lenient)
   _ = views.jump(edit cursor, inputs.path, children_of, rebuild)
   _ = views.look(cursor, children_of, rebuild)
-  for move in inputs.moves { rebuilds.watch_move(edit cursor, move, children_of, rebuild) }
+  for move in inputs.moves {
+    rebuilds.watch_move(edit cursor, move, matches, children_of, rebuild)
+  }
+
   rebuilds.watch_edit(edit cursor, inputs.change, inputs.root, children_of, rebuild)
   _ = rebuilds.watch_jump(edit cursor, inputs.path, children_of, rebuild)
+  _ = rebuilds.watch_search(edit cursor, matches, children_of, rebuild)
   _ = rebuilds.watch_rearrangement(edit cursor, inputs.how, children_of, rebuild)
   _ = rebuilds.watch_tree(cursor, rebuild)
 
@@ -66,13 +74,14 @@ pub data Refused {}
 // nothing about its functions.
 pub fn any_tree(
   inputs: Inputs<Int>,
+  matches: pure fn(Int) -> Bool,
   children_of: pure fn(Int) -> List<Int>,
   rebuild: pure fn(Int, take List<Int>) -> Int fails Refused,
   lenient: pure fn(Int, take List<Int>) -> Int fails Refused,
 ) {
   proved require inputs.is_valid(children_of)
 
-  call_laws(inputs, children_of, rebuild, lenient)
+  call_laws(inputs, matches, children_of, rebuild, lenient)
 }
 
 pub data PlainTree { label: Int, children: List<PlainTree> }
@@ -88,10 +97,10 @@ fn PlainTree.lenient(node: PlainTree, take children: List<PlainTree>) -> PlainTr
   PlainTree { label: node.label, children }
 }
 
-pub fn plain_tree(inputs: Inputs<PlainTree>) {
+pub fn plain_tree(inputs: Inputs<PlainTree>, matches: pure fn(PlainTree) -> Bool) {
   proved require inputs.is_valid(PlainTree.children_of)
 
-  call_laws(inputs, PlainTree.children_of, PlainTree.rebuild, PlainTree.lenient)
+  call_laws(inputs, matches, PlainTree.children_of, PlainTree.rebuild, PlainTree.lenient)
 }
 
 // The kind of tree that README.md recommends.
@@ -108,10 +117,10 @@ fn FrozenTree.lenient(node: FrozenTree, take children: List<FrozenTree>) -> Froz
   FrozenTree { ..node, children: Frozen.of(children) }
 }
 
-pub fn frozen_tree(inputs: Inputs<FrozenTree>) {
+pub fn frozen_tree(inputs: Inputs<FrozenTree>, matches: pure fn(FrozenTree) -> Bool) {
   proved require inputs.is_valid(FrozenTree.children_of)
 
-  call_laws(inputs, FrozenTree.children_of, FrozenTree.rebuild, FrozenTree.lenient)
+  call_laws(inputs, matches, FrozenTree.children_of, FrozenTree.rebuild, FrozenTree.lenient)
 }
 
 // Some laws only apply to a lawful `rebuild`. This shows that ordinary ones are.

@@ -328,18 +328,33 @@ pub fn Zipper.find_next<T: Owned + Copy, E>(
   children_of: ChildrenOf<T>,
   rebuild: Rebuild<T, E>,
 ) -> Bool fails E {
+  claim if fails or not result { identical(self, old self) }
+  claim identical(if succeeds { @whole(rebuild) } else { none }, (old self).whole(rebuild))
+  claim if (old self).is_in_step(children_of) { @is_in_step(children_of) }
+  claim @stale <= old @stale and identical(@waiting(), (old self).waiting()[..@stale])
+
   // The match is found before the cursor moves, so a miss or a refusal leaves nothing to undo.
   // Keeping a copy to go back to would make each search pay for every ancestor and sibling.
   if find_below(@focus, matches, children_of) is some(branch) {
+    spec entered = branch
     @enter(branch)
+    proof entering_changes_nothing(old self, entered, self, children_of, rebuild)
     return true
   }
 
   for fork in reverse 0..@levels.size {
     (index, below) = @levels[fork].find_later(matches, children_of) else continue
     @climb_to(fork + 1, rebuild)
+    spec climbed = self
     @step_to(index)
-    if take below is some(branch) { @enter(branch) }
+    proof sideways_changes_nothing(climbed, self, children_of, rebuild)
+    if take below is some(branch) {
+      spec stepped = self
+      spec entered = branch
+      @enter(branch)
+      proof entering_changes_nothing(stepped, entered, self, children_of, rebuild)
+    }
+
     return true
   }
 
@@ -679,6 +694,11 @@ fn Level.branch(self, path: [Int], children_of: ChildrenOf<T>) -> Zipper<T>? {
 // Returns the index of the first later sibling that matches or has a match below it. In the second
 // case it also returns a cursor on that match, whose root is the sibling.
 fn Level.find_later(self, matches: Matches<T>, children_of: ChildrenOf<T>) -> (Int, Zipper<T>?)? {
+  claim if result is some((index, _)) { @left.size < index <= @last_index() }
+  claim if result is some((index, some(cursor))) {
+    cursor.holds_unedited(@children(@parent)[index]) and cursor.is_in_step(children_of)
+  }
+
   for at, sibling in reverse @right {
     index = @last_index() - at
     if matches(sibling) { return (index, none) }
@@ -713,8 +733,14 @@ fn find_below<T: Owned + Copy>(
   matches: Matches<T>,
   children_of: ChildrenOf<T>,
 ) -> Zipper<T>? {
+  claim if result is some(cursor) {
+    cursor.holds_unedited(root) and cursor.is_in_step(children_of)
+  }
+
   var cursor = Zipper.new(root)
   while cursor.next(children_of, unchanged) {
+    invariant cursor.holds_unedited(old root) and cursor.is_in_step(children_of)
+
     if matches(cursor.focus) { return cursor }
   }
 

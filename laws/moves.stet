@@ -1,11 +1,12 @@
 // What moves do to the whole tree.
-import ../zipper { ChildrenOf, Rebuild, Zipper }
+import ../zipper { ChildrenOf, Matches, Rebuild, Zipper }
 
-pub type Move = down(Int) | up | to_root | go_to(List<Int>) | left | right | next | skip
+pub type Move = down(Int) | up | to_root | go_to(List<Int>) | left | right | next | skip | find_next
 
 pub fn make_move<T: Owned + Copy, E>(
   edit cursor: Zipper<T>,
   move: Move,
+  matches: Matches<T>,
   children_of: ChildrenOf<T>,
   rebuild: Rebuild<T, E>,
 ) fails E {
@@ -25,6 +26,7 @@ pub fn make_move<T: Owned + Copy, E>(
     :right => _ = cursor.right()
     :next => _ = cursor.next(children_of, rebuild)
     :skip => _ = cursor.skip(rebuild)
+    :find_next => _ = cursor.find_next(matches, children_of, rebuild)
   }
 }
 
@@ -32,6 +34,7 @@ pub fn make_move<T: Owned + Copy, E>(
 pub fn wander<T: Owned + Copy, E>(
   root: T,
   moves: [Move],
+  matches: Matches<T>,
   children_of: ChildrenOf<T>,
   rebuild: Rebuild<T, E>,
 ) -> T fails E {
@@ -41,7 +44,7 @@ pub fn wander<T: Owned + Copy, E>(
   for move in moves {
     invariant cursor.holds_unedited(root)
 
-    make_move(edit cursor, move, children_of, rebuild)
+    make_move(edit cursor, move, matches, children_of, rebuild)
   }
 
   cursor.to_root(rebuild)

@@ -1,5 +1,5 @@
 // Which nodes are rebuilt.
-import ../zipper { AtRoot, ChildrenOf, Rebuild, Zipper }
+import ../zipper { AtRoot, ChildrenOf, Matches, Rebuild, Zipper }
 import ./edits { Edit, make_edit }
 import ./moves { Move, make_move }
 import ./rearrangements { Rearrangement, rearrange }
@@ -18,6 +18,7 @@ spec fn is_among<T: Owned + Copy>(node: T, nodes: [T]) -> Bool {
 pub fn watch_move<T: Owned + Copy, E>(
   edit cursor: Zipper<T>,
   move: Move,
+  matches: Matches<T>,
   children_of: ChildrenOf<T>,
   rebuild: Rebuild<T, E>,
 ) fails E {
@@ -27,6 +28,7 @@ pub fn watch_move<T: Owned + Copy, E>(
   make_move(
     edit cursor,
     move,
+    matches,
     children_of,
     (node, take children) => call_rebuild(node, children, rebuild),
   )
@@ -76,6 +78,22 @@ pub fn watch_jump<T: Owned + Copy, E>(
   claim if succeeds and not result { call_rebuild<T> never called }
 
   cursor.go_to(path, children_of, (node, take children) => call_rebuild(node, children, rebuild))
+}
+
+// Nor does a search that finds nothing.
+pub fn watch_search<T: Owned + Copy, E>(
+  edit cursor: Zipper<T>,
+  matches: Matches<T>,
+  children_of: ChildrenOf<T>,
+  rebuild: Rebuild<T, E>,
+) -> Bool fails E {
+  claim if succeeds and not result { call_rebuild<T> never called }
+
+  cursor.find_next(
+    matches,
+    children_of,
+    (node, take children) => call_rebuild(node, children, rebuild),
+  )
 }
 
 // Nor does an impossible rearrangement.
