@@ -6,9 +6,9 @@
 pub module
 
 import ./laws/plain {
-  child_count, children_at, fork_depth, is_lawful, is_lenient_twin, node_at, parent_path,
-  path_after_removal, path_in_two, rebuilt, sibling_path, subtrees_after, with_children_at,
-  with_node_at,
+  Outcome, child_count, children_at, first_match, fork_depth, is_lawful, is_lenient_twin, node_at,
+  parent_path, path_after_removal, path_in_two, rebuilt, sibling_path, subtrees_after,
+  with_children_at, with_node_at,
 }
 
 part laws/lemmas
@@ -328,6 +328,12 @@ pub fn Zipper.find_next<T: Owned + Copy, E>(
   children_of: ChildrenOf<T>,
   rebuild: Rebuild<T, E>,
 ) -> Bool fails E {
+  claim if succeeds {
+    every limit: Int {
+      (old self).next_match(limit, matches, children_of).allows(@outcome(result))
+    }
+  }
+
   claim if fails or not result { identical(self, old self) }
   claim identical(if succeeds { @whole(rebuild) } else { none }, (old self).whole(rebuild))
   claim if (old self).is_in_step(children_of) { @is_in_step(children_of) }
@@ -343,6 +349,11 @@ pub fn Zipper.find_next<T: Owned + Copy, E>(
   }
 
   for fork in reverse 0..@levels.size {
+    invariant every limit: Int {
+      @next_match(limit, matches, children_of)
+        .allows(match_right_of(@levels[..fork], limit, matches, children_of))
+    }
+
     (index, below) = @levels[fork].find_later(matches, children_of) else continue
     @climb_to(fork + 1, rebuild)
     spec climbed = self
@@ -577,6 +588,21 @@ fn Zipper.climb_to<T: Owned + Copy, E>(edit self, depth: Size, rebuild: Rebuild<
   }
 }
 
+// Takes one step of a walk with a cursor that has no edits, and so needs no `rebuild`.
+fn Zipper.next_unedited(edit self, children_of: ChildrenOf<T>) -> Bool {
+  proved require @stale == 0
+  claim if result {
+    @follows(old self, children_of)
+  } else {
+    identical(self, old self) and @is_at_end(children_of)
+  }
+
+  claim @holds_unedited((old self).stored_node(0))
+  claim if (old self).is_in_step(children_of) { @is_in_step(children_of) }
+
+  @next(children_of, (node, take _) => node)
+}
+
 // Moves sideways to the sibling at `index`.
 fn Zipper.step_to(edit self, index: Int) {
   claim @is_beside(old self)
@@ -699,7 +725,22 @@ fn Level.find_later(self, matches: Matches<T>, children_of: ChildrenOf<T>) -> (I
     cursor.holds_unedited(@children(@parent)[index]) and cursor.is_in_step(children_of)
   }
 
+  claim every height: Int {
+    @later_match(height, matches, children_of).allows(match result {
+      some((index, some(cursor))) => :found([index] + cursor.path(), cursor.focus)
+      some((index, none)) => :found([index], @children(@parent)[index])
+      none => :missed
+    })
+  }
+
   for at, sibling in reverse @right {
+    invariant every height: Int {
+      @later_match(height, matches, children_of).allows(
+        first_match(@right[..at].reversed(), @last_index() + 1 - at, height, matches, children_of)
+      )
+    }
+
+    prove identical(@right[..at + 1].reversed()[1..], @right[..at].reversed())
     index = @last_index() - at
     if matches(sibling) { return (index, none) }
     if find_below(sibling, matches, children_of) is some(branch) { return (index, branch) }
@@ -737,18 +778,29 @@ fn find_below<T: Owned + Copy>(
     cursor.holds_unedited(root) and cursor.is_in_step(children_of)
   }
 
-  var cursor = Zipper.new(root)
-  while cursor.next(children_of, unchanged) {
-    invariant cursor.holds_unedited(old root) and cursor.is_in_step(children_of)
-
-    if matches(cursor.focus) { return cursor }
+  claim every height: Int {
+    first_match(children_of(root), 0, height, matches, children_of)
+      .allows(if result is some(cursor) { :found(cursor.path(), cursor.focus) } else { :missed })
   }
 
-  none
-}
+  var cursor = Zipper.new(root)
+  loop {
+    invariant cursor.holds_unedited(old root) and cursor.is_in_step(children_of)
+    invariant every height: Int {
+      first_match(children_of(old root), 0, height, matches, children_of)
+        .allows(cursor.next_match(height, matches, children_of))
+    }
 
-// Stands in for `rebuild` on a cursor that has no edits, and so never calls it.
-fn unchanged<T: Owned + Copy>(node: T, take _children: List<T>) -> T { node }
+    spec before = cursor
+    if not cursor.next_unedited(children_of) {
+      proof no_match_after_the_end(cursor, matches, children_of)
+      return none
+    }
+
+    proof step_nears_match(before, cursor, matches, children_of)
+    if matches(cursor.focus) { return cursor }
+  }
+}
 
 // Rebuilds each level's parent around a subtree, innermost first, and returns the outermost. This
 // only reads the levels, so that a `rebuild` that fails partway up can't leave a cursor half moved.
@@ -890,4 +942,41 @@ pub spec fn Zipper.ahead(self) -> [T] { right_of(@levels) }
 spec fn right_of<T: Owned + Copy>(levels: [Level<T>]) -> [T] {
   last = levels.last() else return []
   last.right.reversed() + right_of(levels[..levels.size - 1])
+}
+
+// What a search came to, if it gave this answer and left the cursor here.
+internal spec fn Zipper.outcome(self, is_found: Bool) -> Outcome<T> {
+  if is_found { :found(@path(), @focus) } else { :missed }
+}
+
+// The first match after the focus, by plain recursion that goes no deeper than `limit`.
+internal spec fn Zipper.next_match(
+  self,
+  limit: Int,
+  matches: Matches<T>,
+  children_of: ChildrenOf<T>,
+) -> Outcome<T> {
+  below = first_match(children_of(@focus), 0, limit - @levels.size, matches, children_of)
+  below.under(@path()).then(match_right_of(@levels, limit, matches, children_of))
+}
+
+spec fn match_right_of<T: Owned + Copy>(
+  levels: [Level<T>],
+  limit: Int,
+  matches: Matches<T>,
+  children_of: ChildrenOf<T>,
+) -> Outcome<T> {
+  last = levels.last() else return :missed
+  above = levels[..levels.size - 1]
+  later = last.later_match(limit - above.size, matches, children_of)
+  later.under(path_of(above)).then(match_right_of(above, limit, matches, children_of))
+}
+
+spec fn Level.later_match(
+  self,
+  height: Int,
+  matches: Matches<T>,
+  children_of: ChildrenOf<T>,
+) -> Outcome<T> {
+  first_match(@right.reversed(), @left.size + 1, height, matches, children_of)
 }

@@ -314,3 +314,104 @@ internal proof fn forking_keeps_the_rest<T: Owned + Copy, E>(
     )
   }
 }
+
+// Whether this cursor is one step of a walk after the other.
+spec fn Zipper.follows(self, other: Zipper<T>, children_of: ChildrenOf<T>) -> Bool {
+  last = @levels.last() else return false
+  fork = @levels.size - 1
+  if not children_of(other.focus).is_empty() {
+    return identical(@levels[..fork], other.levels)
+      and last.left.is_empty()
+      and identical(children_of(other.focus), [@focus] + last.right.reversed())
+  }
+
+  fork < other.levels.size
+    and identical(@levels[..fork], other.levels[..fork])
+    and last.left.size == other.levels[fork].left.size + 1
+    and identical(other.levels[fork].right, last.right + [@focus])
+    and every depth in fork + 1..other.levels.size { other.levels[depth].right.is_empty() }
+}
+
+// Whether the focus is the last node of a walk.
+spec fn Zipper.is_at_end(self, children_of: ChildrenOf<T>) -> Bool {
+  children_of(@focus).is_empty() and every level in @levels { level.right.is_empty() }
+}
+
+// As `next_match`, but the focus itself may be the match.
+spec fn Zipper.match_from_focus(
+  self,
+  limit: Int,
+  matches: Matches<T>,
+  children_of: ChildrenOf<T>,
+) -> Outcome<T> {
+  if @levels.size > limit { return :too_deep }
+  if matches(@focus) { :found(@path(), @focus) } else { @next_match(limit, matches, children_of) }
+}
+
+proof fn finished_levels_match_nothing<T: Owned + Copy>(
+  levels: [Level<T>],
+  depth: Int,
+  limit: Int,
+  matches: Matches<T>,
+  children_of: ChildrenOf<T>,
+) {
+  require 0 <= depth <= levels.size
+  require every index in depth..levels.size { levels[index].right.is_empty() }
+  decreases levels.size
+
+  claim identical(
+    match_right_of(levels, limit, matches, children_of),
+    match_right_of(levels[..depth], limit, matches, children_of),
+  )
+
+  if depth < levels.size {
+    finished_levels_match_nothing(levels[..levels.size - 1], depth, limit, matches, children_of)
+  }
+}
+
+// A step of a walk either lands on the next match, or leaves it still to come.
+internal proof fn step_nears_match<T: Owned + Copy>(
+  before: Zipper<T>,
+  after: Zipper<T>,
+  matches: Matches<T>,
+  children_of: ChildrenOf<T>,
+) {
+  require after.follows(before, children_of)
+
+  claim every limit: Int {
+    identical(
+      before.next_match(limit, matches, children_of),
+      after.match_from_focus(limit, matches, children_of),
+    )
+  } by {
+    // Both search the new focus and its later siblings, and then what's right of its ancestors.
+    fork = after.levels.size - 1
+    last = after.levels[fork]
+    top = path_of(after.levels[..fork])
+    nodes = [after.focus] + last.right.reversed()
+    prove after.path() == top + [last.left.size]
+    prove identical(nodes[1..], last.right.reversed())
+    prove identical(
+      after.match_from_focus(limit, matches, children_of),
+      first_match(nodes, last.left.size, limit - fork, matches, children_of)
+        .under(top)
+        .then(match_right_of(after.levels[..fork], limit, matches, children_of)),
+    )
+    if children_of(before.focus).is_empty() {
+      finished_levels_match_nothing(before.levels, fork + 1, limit, matches, children_of)
+      prove identical(before.levels[fork].right.reversed(), nodes)
+    }
+  }
+}
+
+internal proof fn no_match_after_the_end<T: Owned + Copy>(
+  cursor: Zipper<T>,
+  matches: Matches<T>,
+  children_of: ChildrenOf<T>,
+) {
+  require cursor.is_at_end(children_of)
+
+  claim every limit: Int { cursor.next_match(limit, matches, children_of) is :missed } by {
+    finished_levels_match_nothing(cursor.levels, 0, limit, matches, children_of)
+  }
+}

@@ -1,5 +1,5 @@
 // A whole tree and paths into it, with no cursor. The claims use these to say what a call does.
-import ../zipper { ChildrenOf, Rebuild }
+import ../zipper { ChildrenOf, Matches, Rebuild }
 
 // The path of a node's parent. The root's path stays as it is.
 pub spec fn parent_path(path: [Int]) -> [Int] { path[..max(path.size - 1, 0)] }
@@ -151,4 +151,40 @@ pub spec fn with_children_at<T: Owned + Copy, E>(
 ) -> T? {
   changed = try rebuilt(try node_at(root, path, children_of), children, rebuild)
   with_node_at(root, path, changed, children_of, rebuild)
+}
+
+// What a search comes to, if it may only look so far down. The limit is there because a tree may be
+// endless, and the claims hold for every limit.
+pub spec type Outcome<T: Owned + Copy> = found(List<Int>, T) | missed | too_deep
+
+// The outcome of a search that carries on with another if it misses.
+pub spec fn Outcome.then(self, other: Outcome<T>) -> Outcome<T> {
+  if self is :missed { other } else { self }
+}
+
+// The outcome of a search in the subtree at `top`, with its path counted from the root.
+pub spec fn Outcome.under(self, top: [Int]) -> Outcome<T> {
+  if self is :found(path, node) { :found(top + path, node) } else { self }
+}
+
+// Whether the two are the same, unless this one was cut short by its limit.
+pub spec fn Outcome.allows(self, other: Outcome<T>) -> Bool {
+  self is :too_deep or identical(self, other)
+}
+
+// Searches the top `height` levels of some siblings by plain recursion. The first is at `index`.
+pub spec fn first_match<T: Owned + Copy>(
+  nodes: [T],
+  index: Int,
+  height: Int,
+  matches: Matches<T>,
+  children_of: ChildrenOf<T>,
+) -> Outcome<T> {
+  decreases (height, nodes.size)
+
+  node = nodes.first() else return :missed
+  if height <= 0 { return :too_deep }
+  if matches(node) { return :found([index], node) }
+  below = first_match(children_of(node), 0, height - 1, matches, children_of)
+  below.under([index]).then(first_match(nodes[1..], index + 1, height, matches, children_of))
 }
