@@ -6,6 +6,7 @@ import ./laws/moves { Move }
 import ./laws/plain { is_lawful, is_lenient_twin }
 import ./laws/rearrangements { Rearrangement }
 import ./laws/rebuilds
+import ./laws/searches
 import ./laws/views
 import ./laws/walks
 import ./zipper { ChildrenOf, Matches, Rebuild, Zipper }
@@ -46,6 +47,8 @@ fn call_laws<T: Owned + Copy, E>(
   rearrangements.spare_the_rest(edit cursor, inputs.how, children_of, rebuild, lenient)
   _ = views.jump(edit cursor, inputs.path, children_of, rebuild)
   _ = views.look(cursor, children_of, rebuild)
+  var walker = copy cursor
+  _ = searches.search_and_walk(edit cursor, edit walker, matches, children_of, rebuild)
   for move in inputs.moves {
     rebuilds.watch_move(edit cursor, move, matches, children_of, rebuild)
   }

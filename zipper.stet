@@ -334,7 +334,7 @@ pub fn Zipper.find_next<T: Owned + Copy, E>(
     }
   }
 
-  claim if fails or not result { identical(self, old self) }
+  claim if succeeds and result { matches(@focus) } else { identical(self, old self) }
   claim identical(if succeeds { @whole(rebuild) } else { none }, (old self).whole(rebuild))
   claim if (old self).is_in_step(children_of) { @is_in_step(children_of) }
   claim @stale <= old @stale and identical(@waiting(), (old self).waiting()[..@stale])
@@ -356,6 +356,7 @@ pub fn Zipper.find_next<T: Owned + Copy, E>(
 
     (index, below) = @levels[fork].find_later(matches, children_of) else continue
     @climb_to(fork + 1, rebuild)
+    prove if (old self).is_in_step(children_of) { @is_in_step(children_of) }
     spec climbed = self
     @step_to(index)
     proof sideways_changes_nothing(climbed, self, children_of, rebuild)
@@ -721,8 +722,11 @@ fn Level.branch(self, path: [Int], children_of: ChildrenOf<T>) -> Zipper<T>? {
 // case it also returns a cursor on that match, whose root is the sibling.
 fn Level.find_later(self, matches: Matches<T>, children_of: ChildrenOf<T>) -> (Int, Zipper<T>?)? {
   claim if result is some((index, _)) { @left.size < index <= @last_index() }
+  claim if result is some((index, none)) { matches(@children(@parent)[index]) }
   claim if result is some((index, some(cursor))) {
-    cursor.holds_unedited(@children(@parent)[index]) and cursor.is_in_step(children_of)
+    cursor.holds_unedited(@children(@parent)[index])
+      and cursor.is_in_step(children_of)
+      and matches(cursor.focus)
   }
 
   claim every height: Int {
@@ -775,7 +779,7 @@ fn find_below<T: Owned + Copy>(
   children_of: ChildrenOf<T>,
 ) -> Zipper<T>? {
   claim if result is some(cursor) {
-    cursor.holds_unedited(root) and cursor.is_in_step(children_of)
+    cursor.holds_unedited(root) and cursor.is_in_step(children_of) and matches(cursor.focus)
   }
 
   claim every height: Int {
