@@ -789,7 +789,6 @@ fn find_below<T: Owned + Copy>(
 
   var cursor = Zipper.new(root)
   loop {
-    invariant cursor.holds_unedited(old root) and cursor.is_in_step(children_of)
     invariant every height: Int {
       first_match(children_of(old root), 0, height, matches, children_of)
         .allows(cursor.next_match(height, matches, children_of))

@@ -389,8 +389,6 @@ internal proof fn step_nears_match<T: Owned + Copy>(
     last = after.levels[fork]
     top = path_of(after.levels[..fork])
     nodes = [after.focus] + last.right.reversed()
-    prove after.path() == top + [last.left.size]
-    prove identical(nodes[1..], last.right.reversed())
     prove identical(
       after.match_from_focus(limit, matches, children_of),
       first_match(nodes, last.left.size, limit - fork, matches, children_of)
@@ -399,7 +397,6 @@ internal proof fn step_nears_match<T: Owned + Copy>(
     )
     if children_of(before.focus).is_empty() {
       finished_levels_match_nothing(before.levels, fork + 1, limit, matches, children_of)
-      prove identical(before.levels[fork].right.reversed(), nodes)
     }
   }
 }
