@@ -54,6 +54,7 @@ An impossible move returns false, and changes nothing.
 | `go_to(path, children_of, rebuild)` | The node at a path from the root, in the tree with every edit so far. `[]` is the root. If there's no such node, nothing is rebuilt. |
 | `next(children_of, rebuild)` | The next node of a depth-first walk, in which a node comes before its children. |
 | `skip(rebuild)` | The next node of that walk that isn't below the focus. |
+| `find_next(matches, children_of, rebuild)` | The next node of that walk that passes your test, such as `item => item.name == wanted`. If there's none, the cursor stays where it is and nothing is rebuilt. |
 
 Removing the root, or giving it a sibling, fails with `AtRoot` and changes nothing.
 
@@ -78,6 +79,8 @@ Unlike an edit, a rearrangement only succeeds if `rebuild` accepts the whole res
 
 **Walks.** A walk has no state but the cursor's position. It visits what you add below or after the focus, and not what you add before it. After a `replace`, `next` goes into the new subtree and `skip` passes over it. To remove during a walk, call `remove_and_skip` in place of `next`, since `remove` may land on a node that was already visited. Stop once it returns false, because a `next` after that may visit nodes again. A walk runs to the end of the whole tree, so to walk just one subtree, make a new cursor on it.
 
+**Searches.** `find_next` doesn't test the focus, so calling it again gives the next match. It looks below the focus and then through the rest of the walk, sees your edits as a walk does, and doesn't wrap round. Your test is asked about each node once, in the walk's order, and about none after the match. The cursor only moves once there's a match, so if `rebuild` refuses a node on the way there, your test has already been asked about each node up to that match.
+
 **A rearrangement is also a jump.** A walk resumes from the new place, so it passes over nodes if you move the focus forward, and meets them again if you move it back. A walk that rearranges a node each time that it meets it may never end.
 
 **Nodes with a fixed number of children.** Have `rebuild` fail if a node can't hold the children that it's given, as demo/simplify.stet does. You get that failure from the call that needed the node, and the cursor is as it was before that call. A parent is usually only rebuilt when you climb to it or ask for the tree, so you can remove one operand and insert another in between. Removing an only child rebuilds its parent at once, so `replace` that one instead. Only the ancestors of an edit or of a rearrangement's two places, and a node that's given a child, are ever rebuilt.
@@ -87,27 +90,31 @@ Unlike an edit, a rearrangement only succeeds if `rebuild` accepts the whole res
 ## What it costs
 `left`, `right`, `replace` and inserting a sibling take constant time (amortized). Going down lists one node's children, and going up rebuilds one node if there's an edit below it. Nothing recurses, so there's no limit on depth. Copying a cursor copies the focus, its ancestors and all of their children.
 
+`find_next` takes time in proportion to the same steps of a walk. Going through every match in a tree of a million nodes takes one to one and a half times as long as walking it, or up to about twice as long with plain Lists.
+
 With `Frozen` children, `go_to` and the rearrangements take time in proportion to the nodes on the old and the new path and their children, whatever the size of the moved subtree. Moving a node from one end to the other of a chain of a million, or of a million siblings, takes well under a second. Even `move_earlier` and `move_later` pay for the whole path, so use `move_to` to go far.
 
-Two things are slow if you repeat them:
+Three things are slow if you repeat them:
 - `append_child` and `prepend_child` list and rebuild all of the focus's children, so 40,000 calls on one node take about 4 s. To add many, go down to a child and call `insert_left` or `insert_right`, which add a million in about 0.1 s.
 - `path`, and a step that finds that the walk is over, take time in proportion to the depth.
+- A search that finds nothing goes through the rest of the walk each time.
 
 Stet copies a value with all that it owns, so **keep a large or deep tree's children in a `Frozen`**, as above. Then a walk takes time in proportion to the number of nodes, about 0.1 s for a million, whatever the shape. A plain `List<Node>` gives the same answers, but each step down copies the subtree. That's about 0.4 s for a balanced tree of a million nodes, but it grows with the square of the depth: a chain of 5,000 takes 400 MB.
 
 ## What's proved
-The claims are in zipper.stet and laws/, and proved.stet checks them for three trees: one of plain Lists, one with Frozen children, and one that stands for any tree, whose nodes are numbers and whose two functions are unknown. Each has a `rebuild` that may refuse. The proofs don't look at your own functions. They take it that you always pass the same two, and that those return, have no side effects, and give the same answer each time.
+The claims are in zipper.stet and laws/, and proved.stet checks them for three trees: one of plain Lists, one with Frozen children, and one that stands for any tree, whose nodes are numbers and whose two functions are unknown. Each has a `rebuild` that may refuse. The proofs don't look at your own functions. They take it that you always pass the same two, and that those return, have no side effects, and give the same answer each time. A search's test may be any function that behaves that way too.
 
 For any such functions:
 - Any series of moves without an edit, followed by `to_root`, gives the original tree.
 - No move changes what `tree` returns, so none loses an edit. A move only fails if `tree` would.
 - An unedited walk from the root of a finite tree visits each node once, in the order of plain recursion, and ends. A walk that resumes after edits visits the focus's subtree and then each subtree that's still ahead in the same way, unless `rebuild` refuses a node.
 - `skip` and `remove_and_skip` go to the first subtree that's still ahead, and keep the rest in order. They return false only if there's none. So does `next`, which puts the focus's children first.
+- A `find_next` that returns true is on a node that passes the test, and it's the first one that plain recursion finds below the focus or ahead of it. Unless one of them fails, a search gives the same answer as a loop that calls `next` and tests each node. If that's true, they end on the same node, with the same path and the same whole tree.
 - `insert_right` puts its subtree first among those that are ahead, and a `remove` that lands on the right moves to the first of them. Apart from that, `replace`, `remove` and the calls that add a node leave them as they were.
 - `down`, `up`, `left`, `right`, `to_root` and each edit but `remove_and_skip` leave the cursor at the path that the tables above give. So does a `remove_and_skip` that returns false.
 - A `go_to` that returns true leaves the cursor at the path that it was given.
 - After a rearrangement that returns true, `tree` succeeds, and the focus is the same subtree, at the path that the tables give.
-- A move or a rearrangement that returns false, and any call that fails, leaves the cursor exactly as it was. A `go_to` or a rearrangement that returns false rebuilds nothing.
+- A move or a rearrangement that returns false, and any call that fails, leaves the cursor exactly as it was. A `go_to`, a `find_next` or a rearrangement that returns false rebuilds nothing.
 - The moves, the edits and `tree` only rebuild the ancestors of an edit or of a moved subtree, and a node that's given a child.
 - No index in the package goes out of range, and none of its arithmetic overflows.
 
@@ -124,10 +131,13 @@ That an edit can't disturb the original tree or an earlier cursor follows from t
 - That the failure you get is the one that `rebuild` gave.
 - That an edit's ancestors are each rebuilt once, and only when the cursor climbs out of them, you ask for the tree or you rearrange.
 - What an edit does to the whole tree while `rebuild` would refuse it, as between removing one operand and inserting another, or when `rebuild` isn't ordinary.
+- That a search asks its test about each node once, in order, and about none after the match.
+- That a search ends. Like a walk, it may not in an endless tree, which is why `stet add` mentions one loop that may not terminate.
+- That while `rebuild` would refuse the tree, a search fails just when the walk to its match would.
 - That a rearrangement only asks `rebuild` about the old and the new ancestors, as they end up, and so only fails if the resulting tree is refused.
 - Which jumps and rearrangements are impossible while `rebuild` would refuse the tree or isn't ordinary, and what a rearrangement does to the other nodes when `rebuild` reshapes them.
-- The costs. test/large.stet walks, edits and rearranges trees of a million nodes. It gives each trial of rearrangements ten seconds, but sets no other limit on time or memory.
+- The costs. test/large.stet walks, searches, edits and rearranges trees of a million nodes. It gives each trial of searches or rearrangements ten seconds, but sets no other limit on time or memory.
 
 All but the costs are checked against a simple model, which also checks every call's answer, path and tree. It runs on generated trees and steps, with plain and with Frozen children, and makes each call of `rebuild` fail in turn. It also runs with a `rebuild` that sorts the children, one that puts an only child in its parent's place, and one that refuses any node without exactly two.
 
-Installing is tested too, each time in a new program with an empty cache. The scripts in test/ add the package, upgrade to it, check that the installed copy's guards are all proved, run the example above, and release a program that uses it. slow/claims.sh proves the installed copy's claims. It takes about a minute, so `stet test --scripts` leaves it out: run it from this folder after changing the code or a claim.
+Installing is tested too, each time in a new program with an empty cache. The scripts in test/ add the package, upgrade to it, check that the installed copy's guards are all proved, run the example above, and release a program that uses it. slow/claims.sh proves the installed copy's claims. It takes a few minutes, so `stet test --scripts` leaves it out: run it from this folder after changing the code or a claim.

@@ -1,6 +1,6 @@
 #!/bin/sh
 # Every claim has to be proved in an installed copy, which comes without the saved proofs in
-# proofs/found/. Run this from the package's folder. It takes about a minute.
+# proofs/found/. Run this from the package's folder. It takes a few minutes.
 . test/user/setup.sh
 
 add "$package"
