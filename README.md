@@ -90,7 +90,7 @@ Unlike an edit, a rearrangement only succeeds if `rebuild` accepts the whole res
 ## What it costs
 `left`, `right`, `replace` and inserting a sibling take constant time (amortized). Going down lists one node's children, and going up rebuilds one node if there's an edit below it. Nothing recurses, so there's no limit on depth. Copying a cursor copies the focus, its ancestors and all of their children.
 
-`find_next` takes time in proportion to the same steps of a walk. Going through every match in a tree of a million nodes takes one to one and a half times as long as walking it, or up to about twice as long with plain Lists.
+`find_next` takes time in proportion to the same steps of a walk. Going through every match in a tree of a million nodes takes about as long as walking it, or up to about twice as long if most nodes match.
 
 With `Frozen` children, `go_to` and the rearrangements take time in proportion to the nodes on the old and the new path and their children, whatever the size of the moved subtree. Moving a node from one end to the other of a chain of a million, or of a million siblings, takes well under a second. Even `move_earlier` and `move_later` pay for the whole path, so use `move_to` to go far.
 
