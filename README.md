@@ -102,30 +102,35 @@ Three things are slow if you repeat them:
 Stet copies a value with all that it owns, so **keep a large or deep tree's children in a `Frozen`**, as above. Then a walk takes time in proportion to the number of nodes, about 0.1 s for a million, whatever the shape. A plain `List<Node>` gives the same answers, but each step down copies the subtree. That's about 0.4 s for a balanced tree of a million nodes, but it grows with the square of the depth: a chain of 5,000 takes 400 MB.
 
 ## What's proved
-The claims are in zipper.stet and laws/, and proved.stet checks them for three trees: one of plain Lists, one with Frozen children, and one that stands for any tree, whose nodes are numbers and whose two functions are unknown. Each has a `rebuild` that may refuse. The proofs don't look at your own functions. They take it that you always pass the same two, and that those return, have no side effects, and give the same answer each time. A search's test may be any function that behaves that way too.
+The proofs don't look at your own functions. They assume that you always pass the same `children_of` and `rebuild`, and that those and a search's test return, have no side effects, and give the same answer each time. `rebuild` may refuse a node.
 
-For any such functions:
+Below, the subtrees that are *ahead* are those that a walk has yet to visit once it's done with the focus and all that's below it.
+
+**With any `rebuild`.** Paths here count in the tree as the cursor sees it, which differs from what `tree` returns if `rebuild` reshapes a node.
 - Any series of moves without an edit, followed by `to_root`, gives the original tree.
 - No move changes what `tree` returns, so none loses an edit. A move only fails if `tree` would.
-- An unedited walk from the root of a finite tree visits each node once, in the order of plain recursion, and ends. A walk that resumes after edits visits the focus's subtree and then each subtree that's still ahead in the same way, unless `rebuild` refuses a node.
-- `skip` and `remove_and_skip` go to the first subtree that's still ahead, and keep the rest in order. They return false only if there's none. So does `next`, which puts the focus's children first.
-- A `find_next` that returns true is on a node that passes the test, and it's the first one that plain recursion finds below the focus or ahead of it. Unless one of them fails, a search gives the same answer as a loop that calls `next` and tests each node. If that's true, they end on the same node, with the same path and the same whole tree.
-- `insert_right` puts its subtree first among those that are ahead, and a `remove` that lands on the right moves to the first of them. Apart from that, `replace`, `remove` and the calls that add a node leave them as they were.
-- `down`, `up`, `left`, `right`, `to_root` and each edit but `remove_and_skip` leave the cursor at the path that the tables above give. So does a `remove_and_skip` that returns false.
-- A `go_to` that returns true leaves the cursor at the path that it was given.
+- An unedited walk from the root of a finite tree visits each node once, in the order of plain recursion, and ends. A walk that resumes after edits does the same for the focus's subtree and then for each one that's ahead, unless `rebuild` refuses a node.
+- `skip` and `remove_and_skip` go to the first subtree that's ahead, and keep the rest in order. They return false only if there's none. `next` does the same, but goes to the focus's children first.
+- A `find_next` that returns true is on the first match that plain recursion finds below the focus or ahead of it.
+- A search gives the same answer as a loop that calls `next` and tests each node, unless one of them fails. If the answer is true, they end on the same node, with the same path and the same whole tree.
+- `replace`, `remove` and the calls that add a node don't change what's ahead, except that `insert_right` puts its subtree first, and a `remove` that lands on the next sibling moves onto the first.
+- `down`, `up`, `left`, `right`, `to_root`, `go_to` and the edits leave the cursor at the path that the tables above give. For `remove_and_skip`, the path is only proved when it returns false.
 - After a rearrangement that returns true, `tree` succeeds, and the focus is the same subtree, at the path that the tables give.
 - A move or a rearrangement that returns false, and any call that fails, leaves the cursor exactly as it was. A `go_to`, a `find_next` or a rearrangement that returns false rebuilds nothing.
 - The moves, the edits and `tree` only rebuild the ancestors of an edit or of a moved subtree, and a node that's given a child.
 - No index in the package goes out of range, and none of its arithmetic overflows.
 
-If rebuilding a node from its own children always gives that node, or is refused, then a rearrangement never loses, doubles or disturbs another node. Taking the focus out afterward would leave just the tree that taking it out before would have. That holds even where `rebuild` would refuse a tree without the focus.
-
-The rest needs an ordinary `rebuild`: the node that it returns has just the children that it was given, and rebuilding that node gives the same answer as rebuilding the original would. One that sorts the children, or puts an only child in its parent's place, isn't ordinary. It holds whenever `tree` would succeed before the call:
+**With an ordinary `rebuild`.** That's one whose result has exactly the children that it was given, and for which rebuilding that result is the same as rebuilding the original node. One that sorts the children, puts an only child in its parent's place, or ignores children that a node has no room for isn't ordinary. These hold whenever `tree` would succeed before the call:
 - Each edit does to the whole tree what plain recursion down the cursor's path would, and fails only if that would. Every other branch stays as it was.
 - The focus is the subtree that the whole tree has at `path()`, and the subtrees that are ahead are the later siblings of the focus and of its ancestors. `right` moves, and `remove` lands on the right, exactly when that tree has a next sibling there.
 - `go_to` returns true exactly when that tree has a node at the path. A rearrangement returns false exactly when it's impossible in that tree, and otherwise fails or reaches its destination.
+- A rearrangement never loses, doubles or disturbs another node: apart from the moved subtree, the tree is as it was. This one also needs any node that's rebuilt from its own children to come back unchanged, or be refused.
+
+So have `rebuild` fail when a node has no room for a child. If it ignores the child instead, a rearrangement into that node returns true, and a subtree is missing from the tree.
 
 That an edit can't disturb the original tree or an earlier cursor follows from the language, in which each variable has its own value. It's tested too.
+
+The claims are in zipper.stet and laws/. proved.stet checks them for a tree of plain Lists, one with Frozen children, and one that stands for any tree, whose nodes are numbers and whose functions are unknown.
 
 ## What's only tested
 - That the failure you get is the one that `rebuild` gave.
@@ -135,7 +140,7 @@ That an edit can't disturb the original tree or an earlier cursor follows from t
 - That a search ends. Like a walk, it may not in an endless tree, which is why `stet add` mentions one loop that may not terminate.
 - That while `rebuild` would refuse the tree, a search fails just when the walk to its match would.
 - That a rearrangement only asks `rebuild` about the old and the new ancestors, as they end up, and so only fails if the resulting tree is refused.
-- Which jumps and rearrangements are impossible while `rebuild` would refuse the tree or isn't ordinary, and what a rearrangement does to the other nodes when `rebuild` reshapes them.
+- Which jumps and rearrangements are impossible while `rebuild` would refuse the tree or isn't ordinary, and what a rearrangement does to the whole tree then.
 - The costs. test/large.stet walks, searches, edits and rearranges trees of a million nodes. It gives each trial of searches or rearrangements ten seconds, but sets no other limit on time or memory.
 
 All but the costs are checked against a simple model, which also checks every call's answer, path and tree. It runs on generated trees and steps, with plain and with Frozen children, and makes each call of `rebuild` fail in turn. It also runs with a `rebuild` that sorts the children, one that puts an only child in its parent's place, and one that refuses any node without exactly two.
