@@ -2,16 +2,16 @@
 import zipper { AtRoot, Landing, Zipper }
 import ./trees { FrozenTree, Locked, TestTree, Tree, tree }
 
-type Index = Int where -1 <= it <= 3
+pub type Index = Int where -1 <= it <= 3
 
 // Any node's path, by its place in a walk, and then perhaps one more index. Most such paths exist,
 // where few generated lists would.
-data Target { node: u8, child: Index? = none }
+pub data Target { node: u8, child: Index? = none }
 
 // How many nodes a search's test says no to, before it says yes.
-type Misses = Int where 0 <= it <= 8
+pub type Misses = Int where 0 <= it <= 8
 
-type Step =
+pub type Step =
   | down(Index)
   | up
   | to_root
@@ -30,11 +30,11 @@ type Step =
   | remove_and_skip
   | rearrange(Rearrangement)
 
-type Gap = Int where -1 <= it <= 4
-type Rearrangement = move_to(Target, Gap) | move_earlier | move_later | indent | outdent
+pub type Gap = Int where -1 <= it <= 4
+pub type Rearrangement = move_to(Target, Gap) | move_earlier | move_later | indent | outdent
 
 // A search's answer includes the nodes that its test was asked about.
-type Answer = done | moved(Bool) | searched(Bool, List<Tree>) | removed(Tree, Landing) | at_root
+pub type Answer = done | moved(Bool) | searched(Bool, List<Tree>) | removed(Tree, Landing) | at_root
 
 data Model {
   root: Tree,
@@ -237,7 +237,7 @@ fn new_path(tracer: Tree, old_path: [Int]) -> List<Int> {
 }
 
 // `root` is the model's tree before the step, which gives a Target its path.
-fn apply<T: TestTree>(
+pub fn apply<T: TestTree>(
   edit cursor: Zipper<T>,
   root: Tree,
   step: Step,
@@ -334,7 +334,7 @@ fn take_step<T: TestTree>(edit cursor: Zipper<T>, edit model: Model, step: Step,
 }
 
 // Each new subtree has its own labels.
-fn subtree_for(number: Int) -> Tree {
+pub fn subtree_for(number: Int) -> Tree {
   Tree { label: "new {number}", children: [Tree { label: "below {number}" }] }
 }
 
@@ -371,7 +371,7 @@ test "any steps from any node agree with the model" (root: Tree, pick: u8, steps
   }
 }
 
-const all_steps: List<Step> = [
+pub const all_steps: List<Step> = [
   :down(0),
   :down(1),
   :up,
@@ -584,7 +584,7 @@ test "a move from any node to any gap agrees with the model" {
   }
 }
 
-const short_moves: List<Step> = [
+pub const short_moves: List<Step> = [
   :rearrange(:move_earlier),
   :rearrange(:move_later),
   :rearrange(:indent),
