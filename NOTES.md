@@ -1,7 +1,9 @@
 # Notes
 
 ## Open questions
-None.
+Making `==` quick cost two things, and README.md gives both. Is either a problem?
+1. **A cursor can no longer be the key of a Map or a Set.** It could before, if its nodes could. Stet allows no type with its own `equals` as a key, and only such a type can leave an ancestor out of a comparison.
+2. **`==` takes it that equal nodes have equal children.** In `r(a(x) b(x))`, a cursor on x whose `children_of` hid a now equals one on x whose `children_of` hid b. The same goes for nodes whose own `equals` ignores their children. Telling those apart takes comparing every ancestor, which is what was slow. So rule 13 is for cursors that were given the same `children_of`, and nodes whose `==` covers their children.
 
 SPEC.md leaves two choices to the builder, and README.md gives both: where the focus lands after a removal, and how a walk skips a subtree.
 
@@ -18,3 +20,4 @@ SPEC.md leaves two choices to the builder, and README.md gives both: where the f
 10. A rearrangement happens whole or not at all: after true I can get the whole tree, and after false or a failure my cursor is exactly as it was.
 11. I can add the package to my program as README.md says, with no error, on a machine that has never proved it.
 12. A search that answers true leaves me on the first match after the focus, with the same path and the same whole tree as if I had walked there step by step.
+13. Cursors that compare equal behave alike: they have the same path, focus and whole tree, and go on doing so after the same calls.

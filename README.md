@@ -83,6 +83,12 @@ Unlike an edit, a rearrangement only succeeds if `rebuild` accepts the whole res
 
 **A rearrangement is also a jump.** A walk resumes from the new place, so it passes over nodes if you move the focus forward, and meets them again if you move it back. A walk that rearranges a node each time that it meets it may never end.
 
+**Comparing cursors.** If your nodes have `==`, so do cursors. Two are equal if they have the same path and focus, hold equal ancestors with equal siblings beside the path, and have the same ancestors waiting to be rebuilt. Equal cursors behave alike: they have the same path, focus and whole tree, and go on doing so after the same calls. Which way a cursor went makes no difference, unless it climbed out of an edit.
+
+Two cursors with the same path and tree may be unequal. For instance, replacing a node with an equal one leaves its ancestors waiting, so the cursor no longer equals an earlier copy. If the place and the tree are all that you care about, write `a.path() == b.path() and a.tree(rebuild) == b.tree(rebuild)`.
+
+`==` takes it that equal nodes have equal children. So only compare cursors that were given the same `children_of`, and if your node has an `equals` of its own, have it compare the children. A cursor can't be the key of a Map or a Set, so use its path and tree for that.
+
 **Nodes with a fixed number of children.** Have `rebuild` fail if a node can't hold the children that it's given, as demo/simplify.stet does. You get that failure from the call that needed the node, and the cursor is as it was before that call. A parent is usually only rebuilt when you climb to it or ask for the tree, so you can remove one operand and insert another in between. Removing an only child rebuilds its parent at once, so `replace` that one instead. Only the ancestors of an edit or of a rearrangement's two places, and a node that's given a child, are ever rebuilt.
 
 **A `rebuild` that reshapes.** It may sort the children, or put an only child in its parent's place. A rearrangement still goes to the node that the path named, and the focus is still the moved subtree. But paths count in the tree as the cursor sees it, and an edited ancestor only takes its new shape once the cursor climbs to it. Until then, `path`, `go_to` and `move_to` count children as they were before that reshaping, and `tree` shows them after it. So call `to_root` before you use a path that you read from `tree`.
@@ -93,6 +99,8 @@ Unlike an edit, a rearrangement only succeeds if `rebuild` accepts the whole res
 `find_next` takes time in proportion to the same steps of a walk. Going through every match in a tree of a million nodes takes about as long as walking it, or up to about twice as long if most nodes match.
 
 With `Frozen` children, `go_to` and the rearrangements take time in proportion to the nodes on the old and the new path and their children, whatever the size of the moved subtree. Moving a node from one end to the other of a chain of a million, or of a million siblings, takes well under a second. Even `move_earlier` and `move_later` pay for the whole path, so use `move_to` to go far.
+
+`==` takes about as long as comparing the two paths and whole trees: under 10 ms at a depth of 100,000. It goes through the tree at most twice, and at most once more for each edit that either cursor has made, or four times for a rearrangement. An edit only adds to that if the cursor is now below the node that it changed, one of that node's siblings, or an ancestor that was rebuilt for it. So **one kind of history is slow to compare: editing at many depths on the way down,** whether you replace each ancestor, change its siblings or rearrange it. That grows with the square of the depth, and takes about 6 s for 20,000. Compare the paths and the trees instead, as above, which takes about 15 ms.
 
 Three things are slow if you repeat them:
 - `append_child` and `prepend_child` list and rebuild all of the focus's children, so 40,000 calls on one node take about 4 s. To add many, go down to a child and call `insert_left` or `insert_right`, which add a million in about 0.1 s.
@@ -141,8 +149,9 @@ The claims are in zipper.stet and laws/. proved.stet checks them for a tree of p
 - That while `rebuild` would refuse the tree, a search fails just when the walk to its match would.
 - That a rearrangement only asks `rebuild` about the old and the new ancestors, as they end up, and so only fails if the resulting tree is refused.
 - Which jumps and rearrangements are impossible while `rebuild` would refuse the tree or isn't ordinary, and what a rearrangement does to the whole tree then.
-- The costs. test/large.stet walks, searches, edits and rearranges trees of a million nodes. It gives each trial of searches or rearrangements ten seconds, but sets no other limit on time or memory.
+- That two cursors are equal just when no call can tell them apart, and that equal ones stay equal after the same calls.
+- The costs. test/large.stet walks, searches, edits and rearranges trees of a million nodes. It gives each trial of searches or rearrangements ten seconds, but sets no other limit on time or memory. test/deep_sum.stet gives each comparison of cursors a second, and tests/comparisons.tests counts the nodes that `==` compares after generated steps.
 
-All but the costs are checked against a simple model, which also checks every call's answer, path and tree. It runs on generated trees and steps, with plain and with Frozen children, and makes each call of `rebuild` fail in turn. It also runs with a `rebuild` that sorts the children, one that puts an only child in its parent's place, and one that refuses any node without exactly two.
+All but the comparisons and the costs are checked against a simple model, which also checks every call's answer, path and tree. It runs on generated trees and steps, with plain and with Frozen children, and makes each call of `rebuild` fail in turn. It also runs with a `rebuild` that sorts the children, one that puts an only child in its parent's place, and one that refuses any node without exactly two.
 
 Installing is tested too, each time in a new program with an empty cache. The scripts in test/ add the package, upgrade to it, check that the installed copy's guards are all proved, run the example above, and release a program that uses it. slow/claims.sh proves the installed copy's claims. It takes a few minutes, so `stet test --scripts` leaves it out: run it from this folder after changing the code or a claim.

@@ -38,11 +38,34 @@ pub type Zipper<T: Owned + Copy> {
 
 // An ancestor, and its children on either side of the one that leads to the focus. Both lists end
 // with the nearest sibling, so a step sideways takes constant time.
-type Level<T: Owned + Copy> { parent: T, left: List<T>, right: List<T> }
+type Level<T: Owned + Copy> {
+  parent: T,
+  left: List<T>,
+  right: List<T>,
+  // Whether `parent` is known to be the child that the level above's parent has at this place. It
+  // only saves `==` work, so false is always safe.
+  is_inherited: Bool = false,
+}
 
 // Equal cursors behave alike. Two that reached the same place by different edits may be unequal.
-Zipper is Equal
-Level is Equal
+Zipper<T: Equal> is Equal {
+  fn equals(self, other: Self) -> Bool {
+    if @stale != other.stale or @levels.size != other.levels.size { return false }
+    if @focus != other.focus { return false }
+
+    for depth, level in @levels {
+      twin = other.levels[depth]
+      if level.left != twin.left or level.right != twin.right { return false }
+
+      // Inherited parents were compared as part of the ones above. Comparing each again would take
+      // time with the square of the depth.
+      if level.is_inherited and twin.is_inherited { continue }
+      if level.parent != twin.parent { return false }
+    }
+
+    true
+  }
+}
 
 // Where the focus went after a removal, as seen from the subtree that was removed.
 pub type Landing = right | left | parent
@@ -93,7 +116,7 @@ pub fn Zipper.down(edit self, children_of: ChildrenOf<T>, index: Int = 0) -> Boo
   var right = left.split_off(index + 1)
   right.reverse()
   parent = replace(edit @focus, left.remove(index))
-  @levels.push(Level { parent, left, right })
+  @levels.push(Level { parent, left, right, is_inherited: @is_focus_inherited() })
   true
 }
 
@@ -623,9 +646,11 @@ fn Zipper.step_to(edit self, index: Int) {
 
 // Moves down to the place of an unedited cursor whose root is the focus.
 fn Zipper.enter(edit self, take branch: Zipper<T>) {
-  claim identical(@levels, old @levels + branch.levels) and identical(@focus, branch.focus)
-  claim @stale == old @stale and @path() == old @path() + branch.path()
+  claim identical(@levels, (old self).levels_into(old branch))
+    and identical(@focus, old branch.focus)
+  claim @stale == old @stale and @path() == old @path() + (old branch).path()
 
+  if edit branch.levels.first() is some(top) { top.is_inherited = @is_focus_inherited() }
   @levels.append(branch.levels)
   @focus = branch.focus
 }
@@ -646,6 +671,9 @@ fn Zipper.rebuilt_ancestor<T: Owned + Copy, E>(self, depth: Size, rebuild: Rebui
 
   enclose(@levels[depth..@stale], @stored_node(@stale), rebuild)
 }
+
+// Whether the focus has a parent that's up to date, and so holds it at its place.
+fn Zipper.is_focus_inherited(self) -> Bool { @stale < @levels.size }
 
 // The deepest level that has children left to walk.
 fn Zipper.nearest_fork(self) -> Size? {
@@ -913,6 +941,12 @@ spec fn Zipper.forks_from<T: Owned + Copy, E>(
         and are_in_step(@levels[fork + 1..last], 0, @levels[last].parent, children_of)
         and identical(children_of(@levels[last].parent), @levels[last].siblings())
     }
+}
+
+// The levels that lead from this cursor's root to the focus of one whose root is this focus.
+spec fn Zipper.levels_into(self, branch: Zipper<T>) -> [Level<T>] {
+  top = branch.levels.first() else return @levels
+  @levels + branch.levels.with_item_at(0, Level { ..top, is_inherited: @is_focus_inherited() })
 }
 
 // Whether this cursor is the other one, after any number of steps sideways.

@@ -226,7 +226,7 @@ proof fn entering_changes_nothing<T: Owned + Copy, E>(
   rebuild: Rebuild<T, E>,
 ) {
   require branch.holds_unedited(before.focus), branch.is_in_step(children_of)
-  require identical(after.levels, before.levels + branch.levels)
+  require identical(after.levels, before.levels_into(branch))
   require identical(after.focus, branch.focus), after.stale == before.stale
 
   claim identical(after.whole(rebuild), before.whole(rebuild))

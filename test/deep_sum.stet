@@ -9,6 +9,13 @@ fn operands_of<N: Owned + Copy>(formula: Formula<N>) -> List<Formula<N>> {
   if formula is :sum(a, b) { [a.value, b.value] } else { [] }
 }
 
+fn with_operands<N: Owned + Copy>(
+  formula: Formula<N>,
+  take operands: List<Formula<N>>,
+) -> Formula<N> {
+  if operands is [a, b] { :sum(Frozen.of(a), Frozen.of(b)) } else { formula }
+}
+
 // Adds up x and each term, and returns a cursor on x.
 fn cursor_on_x<N: Owned + Copy>(term: fn(Int) -> N) -> Zipper<Formula<N>> {
   var formula: Formula<N> = :variable("x")
@@ -17,10 +24,7 @@ fn cursor_on_x<N: Owned + Copy>(term: fn(Int) -> N) -> Zipper<Formula<N>> {
   }
 
   var cursor = Zipper.new(formula)
-  is_found = cursor.find_next(part => part is :variable("x"), operands_of, (_, take _) => {
-    panic("nothing was edited")
-  })
-
+  is_found = cursor.find_next(part => part is :variable("x"), operands_of, with_operands)
   if not is_found or cursor.depth() != term_count { panic("x isn't the deepest node") }
   cursor
 }
