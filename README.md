@@ -126,6 +126,7 @@ Below, the subtrees that are *ahead* are those that a walk has yet to visit once
 - After a rearrangement that returns true, `tree` succeeds, and the focus is the same subtree, at the path that the tables give.
 - A move or a rearrangement that returns false, and any call that fails, leaves the cursor exactly as it was. A `go_to`, a `find_next` or a rearrangement that returns false rebuilds nothing.
 - The moves, the edits and `tree` only rebuild the ancestors of an edit or of a moved subtree, and a node that's given a child.
+- `==` gives the answer that comparing the focus, every ancestor, all of their siblings and which ones are waiting would. Equal cursors have the same path, focus and whole tree, and the same subtrees ahead. This is for nodes that are only equal if they're exactly the same, which leaves out floats, Maps, Sets and an `equals` of your own.
 - No index in the package goes out of range, and none of its arithmetic overflows.
 
 **With an ordinary `rebuild`.** That's one whose result has exactly the children that it was given, and for which rebuilding that result is the same as rebuilding the original node. One that sorts the children, puts an only child in its parent's place, or ignores children that a node has no room for isn't ordinary. These hold whenever `tree` would succeed before the call:

@@ -1,6 +1,7 @@
 // This file and laws/ are only here for their proofs, and the package's users can't import them.
 // A generic function is proved for the types and functions that it's given, so this gives three
 // trees to the laws, which make every call that the cursor has.
+import ./laws/comparisons
 import ./laws/edits { Edit }
 import ./laws/moves { Move }
 import ./laws/plain { is_lawful, is_lenient_twin }
@@ -25,7 +26,7 @@ spec fn Inputs.is_valid(self, children_of: ChildrenOf<T>) -> Bool {
   walks.is_within(@root, @height, children_of)
 }
 
-fn call_laws<T: Owned + Copy, E>(
+fn call_laws<T: Owned + Copy + Equal, E>(
   inputs: Inputs<T>,
   matches: Matches<T>,
   children_of: ChildrenOf<T>,
@@ -49,6 +50,7 @@ fn call_laws<T: Owned + Copy, E>(
   _ = views.look(cursor, children_of, rebuild)
   var walker = copy cursor
   _ = searches.search_and_walk(edit cursor, edit walker, matches, children_of, rebuild)
+  _ = comparisons.compare(cursor, walker, children_of, rebuild)
   for move in inputs.moves {
     rebuilds.watch_move(edit cursor, move, matches, children_of, rebuild)
   }

@@ -864,10 +864,39 @@ pub spec fn Zipper.holds_unedited(self, root: T) -> Bool {
   @stale == 0 and identical(@stored_node(0), root)
 }
 
-// Whether each ancestor that isn't stale has the children that its level says it has. That's true
-// of every cursor that has always been given this `children_of`.
+// Whether each ancestor that isn't stale has the children that its level says it has, and each one
+// that's marked as inherited is. That's true of every cursor that has always been given this
+// `children_of`.
 pub spec fn Zipper.is_in_step(self, children_of: ChildrenOf<T>) -> Bool {
-  are_in_step(@levels, @stale, @focus, children_of)
+  are_in_step(@levels, @stale, @focus, children_of) and are_marked_truly(@levels, children_of)
+}
+
+spec fn are_marked_truly<T: Owned + Copy>(levels: [Level<T>], children_of: ChildrenOf<T>) -> Bool {
+  every depth in 0..levels.size {
+    if levels[depth].is_inherited {
+      depth > 0 and levels[depth - 1].leads_to(levels[depth].parent, children_of)
+    }
+  }
+}
+
+// Whether the level's parent has this child at the cursor's place.
+spec fn Level.leads_to(self, child: T, children_of: ChildrenOf<T>) -> Bool {
+  children = children_of(@parent)
+  @left.size < children.size and identical(children[@left.size], child)
+}
+
+// Whether two cursors are the same in all but their marks, which only `==` reads.
+internal spec fn Zipper.is_like(self, other: Zipper<T>) -> Bool {
+  identical(@focus, other.focus)
+    and @stale == other.stale
+    and @levels.size == other.levels.size
+    and every depth in 0..@levels.size { @levels[depth].is_like(other.levels[depth]) }
+}
+
+spec fn Level.is_like(self, other: Level<T>) -> Bool {
+  identical(@parent, other.parent)
+    and identical(@left, other.left)
+    and identical(@right, other.right)
 }
 
 spec fn are_in_step<T: Owned + Copy>(
@@ -956,6 +985,7 @@ spec fn Zipper.is_beside(self, other: Zipper<T>) -> Bool {
   @stale == other.stale
     and identical(@levels[..@levels.size - 1], other.levels[..other.levels.size - 1])
     and identical(level.parent, other_level.parent)
+    and level.is_inherited == other_level.is_inherited
     and identical(level.children(@focus), other_level.children(other.focus))
 }
 

@@ -233,6 +233,38 @@ proof fn entering_changes_nothing<T: Owned + Copy, E>(
   claim if before.is_in_step(children_of) { after.is_in_step(children_of) }
 }
 
+// The marks make no difference to the tree, or to what's ahead.
+internal proof fn like_cursors_agree<T: Owned + Copy, E>(
+  a: Zipper<T>,
+  b: Zipper<T>,
+  rebuild: Rebuild<T, E>,
+) {
+  require a.is_like(b)
+
+  claim identical(a.whole(rebuild), b.whole(rebuild)) and identical(a.ahead(), b.ahead())
+
+  like_levels_agree(a.levels[..a.stale], b.levels[..b.stale], a.stored_node(a.stale), rebuild)
+  like_levels_agree(a.levels, b.levels, a.focus, rebuild)
+}
+
+proof fn like_levels_agree<T: Owned + Copy, E>(
+  a: [Level<T>],
+  b: [Level<T>],
+  subtree: T,
+  rebuild: Rebuild<T, E>,
+) {
+  require a.size == b.size, every depth in 0..a.size { a[depth].is_like(b[depth]) }
+  decreases a.size
+
+  claim identical(enclosed(a, subtree, rebuild), enclosed(b, subtree, rebuild))
+  claim identical(right_of(a), right_of(b))
+
+  if a.last() is some(last) {
+    parent = rebuilt(last.parent, last.children(subtree), rebuild) else subtree
+    like_levels_agree(a[..a.size - 1], b[..b.size - 1], parent, rebuild)
+  }
+}
+
 proof fn twins_enclose_alike<T: Owned + Copy, E>(
   levels: [Level<T>],
   subtree: T,
