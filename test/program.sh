@@ -5,7 +5,7 @@
 
 add "$package"
 
-sed -n '/^```stet$/,/^```$/p' "$package/README.md" | grep -v '^```' > src/example.stet
+readme_code > src/example.stet
 run stet test src/example.stet
 expect_line 'ok: 1 test, 1 run\.'
 rm src/example.stet

@@ -32,3 +32,8 @@ add() {
   [ "$(tail -n 1 "$scratch/output")" = "add: passed." ] || fail "it didn't end with 'add: passed.'"
   if grep -Eiq 'unproved|not proved' "$scratch/output"; then fail "it left something unproved"; fi
 }
+
+# Prints all of the Stet code in README.md.
+readme_code() {
+  sed -n '/^```stet$/,/^```$/p' "$package/README.md" | grep -v '^```'
+}

@@ -1,0 +1,42 @@
+#!/bin/sh
+# Runs README.md's loop for removing every match, just as it's shown, with an installed copy.
+. test/user/setup.sh
+
+add "$package"
+
+readme_code > src/main.stet
+cat >> src/main.stet << 'END'
+
+fn is_seven(item: Node) -> Bool { item.name == "7" }
+
+fn leaves(names: Str) -> List<Node> { names.words().map(name => node(name)) }
+
+test "the loop removes neighbors, last children and matches inside matches" {
+  one = node("0", leaves("1"))
+  expect without_matches(node("0", leaves("7 7 7 7 1")), is_seven) == one
+  expect without_matches(node("0", [node("7", leaves("7 3"))] + leaves("1 7 7")), is_seven) == one
+  expect without_matches(node("0", leaves("7 7")), is_seven) == node("0")
+
+  two = node("0", leaves("1 2"))
+  expect without_matches(node("0", [node("1", leaves("7"))] + leaves("7 2")), is_seven) == two
+  expect without_matches(two, is_seven) == two
+}
+
+test "the loop keeps a root that matches" {
+  expect without_matches(node("7"), is_seven) == node("7")
+  expect without_matches(node("7", leaves("7 1 7")), is_seven) == node("7", leaves("1"))
+}
+
+fn main() {
+  root = node("0", List.filled_by(1_000_000, _ => node("7")))
+  started = Clock.monotonic()
+  if without_matches(root, is_seven) != node("0") { panic("a match was left") }
+  elapsed = Clock.monotonic() - started
+  Console.print("removing a million leaves took {elapsed}")
+  if elapsed >= 10s { panic("that should take well under ten seconds") }
+}
+END
+
+run stet test --thorough src/main.stet
+run stet build
+run tmp/main
