@@ -21,3 +21,4 @@ SPEC.md leaves two choices to the builder, and README.md gives both: where the f
 11. I can add the package to my program as README.md says, with no error, on a machine that has never proved it.
 12. A search that answers true leaves me on the first match after the focus, with the same path and the same whole tree as if I had walked there step by step.
 13. Cursors that compare equal behave alike: they have the same path, focus and whole tree, and go on doing so after the same calls.
+14. README.md's loop for removing every match leaves no match below the root, and removes nothing but matches and what's below them. A match is a node that passes my test in the tree that I gave the loop.

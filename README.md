@@ -77,9 +77,34 @@ A rearrangement moves the focus with all that's below it, stays on it, and retur
 
 Unlike an edit, a rearrangement only succeeds if `rebuild` accepts the whole resulting tree, up to the root and with earlier edits included. Otherwise you get its failure at once, and the cursor is as it was. `rebuild` is only asked about the ancestors of the old and the new place, and only as they end up. It's asked about the new ones again when you climb to them or ask for the tree.
 
-**Walks.** A walk has no state but the cursor's position. It visits what you add below or after the focus, and not what you add before it. After a `replace`, `next` goes into the new subtree and `skip` passes over it. To remove during a walk, call `remove_and_skip` in place of `next`, since `remove` may land on a node that was already visited. Stop once it returns false, because a `next` after that may visit nodes again. A walk runs to the end of the whole tree, so to walk just one subtree, make a new cursor on it.
+**Walks.** A walk has no state but the cursor's position. It visits what you add below or after the focus, and not what you add before it. After a `replace`, `next` goes into the new subtree and `skip` passes over it. To remove during a walk, call `remove_and_skip` in place of `next`, since `remove` may land on a node that was already visited, or on one that `next` would then pass over. Stop once it returns false, because a `next` after that may visit nodes again. A walk runs to the end of the whole tree, so to walk just one subtree, make a new cursor on it.
 
 **Searches.** `find_next` doesn't test the focus, so calling it again gives the next match. It looks below the focus and then through the rest of the walk, sees your edits as a walk does, and doesn't wrap round. Your test is asked about each node once, in the walk's order, and about none after the match. The cursor only moves once there's a match, so if `rebuild` refuses a node on the way there, your test has already been asked about each node up to that match.
+
+**Removing every match.** A removal is also a move, and neither `next` nor `find_next` looks at the node that it landed on. So these two go wrong:
+- Searching and removing until a search misses leaves some matches behind. With either kind of removal, taking the 7s out of `0(7 7 7 7 1)` that way gives `0(7 7 1)`.
+- Removing and then calling `next` passes over a node. In `0(1 2 3)`, removing 1 lands on 2, and `next` goes on to 3.
+
+Test the focus after each removal instead, as this loop does. It uses the first example's `Node` and its two functions.
+
+```stet
+// Removes every match below the root, with its subtree.
+fn without_matches(root: Node, matches: fn(Node) -> Bool) -> Node {
+  var cursor = Zipper.new(root)
+  var has_more = cursor.next(children_of, rebuild)  // The root stays, even if it matches.
+  while has_more {
+    has_more = if matches(cursor.focus) {
+      cursor.remove_and_skip(rebuild)
+    } else {
+      cursor.next(children_of, rebuild)
+    }
+  }
+
+  cursor.tree(rebuild)
+}
+```
+
+A node is tested once, before anything below it is removed. So if your test looks at a node's children, one that only comes to match by losing some of them stays.
 
 **A rearrangement is also a jump.** A walk resumes from the new place, so it passes over nodes if you move the focus forward, and meets them again if you move it back. A walk that rearranges a node each time that it meets it may never end.
 
@@ -151,8 +176,9 @@ The claims are in zipper.stet and laws/. proved.stet checks them for a tree of p
 - That a rearrangement only asks `rebuild` about the old and the new ancestors, as they end up, and so only fails if the resulting tree is refused.
 - Which jumps and rearrangements are impossible while `rebuild` would refuse the tree or isn't ordinary, and what a rearrangement does to the whole tree then.
 - That two cursors are equal just when no call can tell them apart, and that equal ones stay equal after the same calls.
+- That the loop for removing every match leaves none below the root, and removes nothing else. test/removal.sh takes it from this page, compares it with plain recursion on generated trees, and gives it ten seconds for a million leaves.
 - The costs. test/large.stet walks, searches, edits and rearranges trees of a million nodes. It gives each trial of searches or rearrangements ten seconds, but sets no other limit on time or memory. test/deep_sum.stet gives each comparison of cursors a second, and tests/comparisons.tests counts the nodes that `==` compares after generated steps.
 
-All but the comparisons and the costs are checked against a simple model, which also checks every call's answer, path and tree. It runs on generated trees and steps, with plain and with Frozen children, and makes each call of `rebuild` fail in turn. It also runs with a `rebuild` that sorts the children, one that puts an only child in its parent's place, and one that refuses any node without exactly two.
+All but the comparisons, that loop and the costs are checked against a simple model, which also checks every call's answer, path and tree. It runs on generated trees and steps, with plain and with Frozen children, and makes each call of `rebuild` fail in turn. It also runs with a `rebuild` that sorts the children, one that puts an only child in its parent's place, and one that refuses any node without exactly two.
 
-Installing is tested too, each time in a new program with an empty cache. The scripts in test/ add the package, upgrade to it, check that the installed copy's guards are all proved, run the example above, and release a program that uses it. slow/claims.sh proves the installed copy's claims. It takes a few minutes, so `stet test --scripts` leaves it out: run it from this folder after changing the code or a claim.
+Installing is tested too, each time in a new program with an empty cache. The scripts in test/ add the package, upgrade to it, check that the installed copy's guards are all proved, run the first example above, and release a program that uses it. slow/claims.sh proves the installed copy's claims. It takes a few minutes, so `stet test --scripts` leaves it out: run it from this folder after changing the code or a claim.
