@@ -66,10 +66,10 @@ pub fn tree(text: Str) -> Tree {
   parse_node(edit input)
 }
 
-const letters = ascii_set_where(c => c is 'a'..='z')
+const label_chars = ascii_set_where(c => c is 'a'..='z' | '0'..='9')
 
 fn parse_node(edit input: scan.Scanner) -> Tree {
-  var node = Tree { label: input.eat_word(letters) }
+  var node = Tree { label: input.eat_word(label_chars) }
   expect not node.label.is_empty()
   if input.eat_token("(") {
     while not input.eat_token(")") { node.children.push(parse_node(edit input)) }

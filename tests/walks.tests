@@ -88,3 +88,16 @@ test "a walk keeps its place when a rebuild changes the shape of what's behind i
   expect cursor.next(children_of, collapsing) and cursor.focus == tree("g")
   expect cursor.tree(collapsing) == tree("a(c(d) f g)")
 }
+
+test "a search or a step after a removal passes over the node that it landed on" {
+  var searcher = cursor_at("0(7 7 7 7 1)", []), skips = each(false, true)
+  while searcher.find_next(node => node.label == "7", children_of, rebuild) {
+    if skips { _ = searcher.remove_and_skip(rebuild) } else { _ = searcher.remove(rebuild) }
+  }
+
+  expect searcher.tree(rebuild) == tree("0(7 7 1)")
+
+  var walker = cursor_at("0(1 2 3)", [0])
+  _ = walker.remove(rebuild)
+  expect walker.next(children_of, rebuild) and walker.focus == tree("3")
+}
