@@ -3,6 +3,8 @@ A cursor for navigating, editing, rearranging and walking any tree that you can 
 
 Add it with `stet add DIR local/zipper`, where DIR is this folder. Then write two functions for your tree: one that lists a node's children, and one that rebuilds a node with new children. A node has to be copyable and own its data, so it can hold a `Text` or an offset into your source, but not a `Str`.
 
+**List every child, or else have your rebuilding function put the others back.** The cursor can't know of a child that it's never shown, so it rebuilds a node from just the listed ones. If you leave 2 out of `0(1 2 3)` and replace 1 with 9, you get `0(9 3)`. To have a walk pass over a subtree, such as a finished heading, list it and call `skip` when you're on it.
+
 ```stet
 import local/zipper { Zipper }
 

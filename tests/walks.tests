@@ -101,3 +101,27 @@ test "a search or a step after a removal passes over the node that it landed on"
   _ = walker.remove(rebuild)
   expect walker.next(children_of, rebuild) and walker.focus == tree("3")
 }
+
+fn all_but_two(node: Tree) -> List<Tree> { node.children.filter(child => child.label != "2") }
+
+test "an edit beside a child that isn't listed loses it, unless rebuild puts it back" {
+  var cursor = Zipper.new(tree("0(1 2 3)"))
+  expect cursor.down(all_but_two)
+  cursor.replace(tree("9"))
+  expect cursor.tree(rebuild) == tree("0(9 3)")
+
+  restored = cursor.tree((node, take children) => {
+    children.insert(1, node.children[1])
+    rebuild(node, children)
+  })
+
+  expect restored == tree("0(9 2 3)")
+}
+
+test "a child that's listed and skipped is kept" {
+  var cursor = cursor_at("0(1 2 3)", [0])
+  cursor.replace(tree("9"))
+  expect cursor.next(children_of, rebuild) and cursor.focus == tree("2")
+  expect cursor.skip(rebuild) and cursor.focus == tree("3")
+  expect cursor.tree(rebuild) == tree("0(9 2 3)")
+}
