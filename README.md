@@ -129,10 +129,12 @@ With `Frozen` children, `go_to` and the rearrangements take time in proportion t
 
 `==` takes about as long as comparing the two paths and whole trees: under 10 ms at a depth of 100,000. It goes through the tree at most twice, and at most once more for each edit that either cursor has made, or four times for a rearrangement. An edit only adds to that if the cursor is now below the node that it changed, one of that node's siblings, or an ancestor that was rebuilt for it. So **one kind of history is slow to compare: editing at many depths on the way down,** whether you replace each ancestor, change its siblings or rearrange it. That grows with the square of the depth, and takes about 6 s for 20,000. Compare the paths and the trees instead, as above, which takes about 15 ms.
 
-Three things are slow if you repeat them:
+Five things are slow if you repeat them:
 - `append_child` and `prepend_child` list and rebuild all of the focus's children, so 40,000 calls on one node take about 4 s. To add many, go down to a child and call `insert_left` or `insert_right`, which add a million in about 0.1 s.
 - `path`, and a step that finds that the walk is over, take time in proportion to the depth.
 - A search that finds nothing goes through the rest of the walk each time.
+- `down` lists all of the focus's children, so going down to each of 40,000 by its index, and `up` again, takes about 40 s. Go down once and step `right`, which takes about 2 ms.
+- Each copy of a cursor has its own list of the siblings, even with `Frozen` children, so keeping 1,000 for undo among 100,000 siblings with Text names takes about 5 GB. Keeping each edited `tree` costs as much. Keep one cursor, and just what it takes to reverse each edit. For a `replace`, that's `path()` and the old `focus`: to undo it, `go_to` the path and `replace` again. Then the same 1,000 take under 30 MB.
 
 Stet copies a value with all that it owns, so **keep a large or deep tree's children in a `Frozen`**, as above. Then a walk takes time in proportion to the number of nodes, about 0.1 s for a million, whatever the shape. A plain `List<Node>` gives the same answers, but each step down copies the subtree. That's about 0.4 s for a balanced tree of a million nodes, but it grows with the square of the depth: a chain of 5,000 takes 400 MB.
 
@@ -179,7 +181,7 @@ The claims are in zipper.stet and laws/. proved.stet checks them for a tree of p
 - Which jumps and rearrangements are impossible while `rebuild` would refuse the tree or isn't ordinary, and what a rearrangement does to the whole tree then.
 - That two cursors are equal just when no call can tell them apart, and that equal ones stay equal after the same calls.
 - That the loop for removing every match leaves none below the root, and removes nothing else. test/removal.sh takes it from this page, compares it with plain recursion on generated trees, and gives it ten seconds for a million leaves.
-- The costs. test/large.stet walks, searches, edits and rearranges trees of a million nodes. It gives each trial of searches or rearrangements ten seconds, but sets no other limit on time or memory. test/deep_sum.stet gives each comparison of cursors a second, and tests/comparisons.tests counts the nodes that `==` compares after generated steps.
+- The costs. test/large.stet walks, searches, edits and rearranges trees of a million nodes. It gives each trial of searches, rearrangements or undoing ten seconds, but sets no other limit on time or memory. test/deep_sum.stet gives each comparison of cursors a second, and tests/comparisons.tests counts the nodes that `==` compares after generated steps.
 
 All but the comparisons, that loop and the costs are checked against a simple model, which also checks every call's answer, path and tree. It runs on generated trees and steps, with plain and with Frozen children, and makes each call of `rebuild` fail in turn. It also runs with a `rebuild` that sorts the children, one that puts an only child in its parent's place, and one that refuses any node without exactly two.
 

@@ -155,6 +155,25 @@ fn search_from_end_to_end() {
   }
 }
 
+// README.md's way to undo among many siblings. Keeping a cursor for each edit wouldn't finish.
+fn undo_a_replacement_of_each_leaf() {
+  var cursor = Zipper.new(wide()), past = List<(List<Int>, Node)>()
+  var has_more = cursor.down(children_of)
+  while has_more {
+    past.push((cursor.path(), cursor.focus))
+    cursor.replace(node(-1, []))
+    has_more = cursor.right()
+  }
+
+  ensure(past.size == size - 1, "each leaf was replaced")
+  while past.pop() is some((path, earlier)) {
+    ensure(cursor.go_to(path, children_of, rebuild), "the edit's place is found")
+    cursor.replace(earlier)
+  }
+
+  ensure(cursor.tree(rebuild) == wide(), "the row is as it was")
+}
+
 fn main() {
   check("wide", wide(), leaf_count: size - 1)
   check("deep", deep(), leaf_count: 1)
@@ -166,4 +185,5 @@ fn main() {
   timed("searching a row 500,000 times", replace_each_even_leaf)
   timed("searching a chain 500,000 times", find_each_odd_link)
   timed("searching three whole trees twice", search_from_end_to_end)
+  timed("undoing a million replacements", undo_a_replacement_of_each_leaf)
 }
