@@ -127,7 +127,7 @@ Two cursors with the same path and tree may be unequal. For instance, replacing 
 
 With `Frozen` children, `go_to` and the rearrangements take time in proportion to the nodes on the old and the new path and their children, whatever the size of the moved subtree. Moving a node from one end to the other of a chain of a million, or of a million siblings, takes well under a second. Even `move_earlier` and `move_later` pay for the whole path, so use `move_to` to go far.
 
-`==` takes about as long as comparing the two paths and whole trees: under 10 ms at a depth of 100,000. It goes through the tree at most twice, and at most once more for each edit that either cursor has made, or four times for a rearrangement. An edit only adds to that if the cursor is now below the node that it changed, one of that node's siblings, or an ancestor that was rebuilt for it. So **one kind of history is slow to compare: editing at many depths on the way down,** whether you replace each ancestor, change its siblings or rearrange it. That grows with the square of the depth, and takes about 6 s for 20,000. Compare the paths and the trees instead, as above, which takes about 15 ms.
+`==` takes about as long as comparing the two paths and whole trees: under 10 ms at a depth of 100,000. It goes through the tree at most twice, and at most once more for each edit that either cursor has made, or four times for a rearrangement. Those extra passes are only over ancestors that the cursor went down into after an edit, or reached by a rearrangement, so **one kind of history is slow to compare: editing at many depths on the way down,** whether you replace each ancestor, change its siblings or rearrange it. That grows with the square of the depth, and takes about 6 s for 20,000. Compare the paths and the trees instead, as above, which takes about 15 ms.
 
 Five things are slow if you repeat them:
 - `append_child` and `prepend_child` list and rebuild all of the focus's children, so 40,000 calls on one node take about 4 s. To add many, go down to a child and call `insert_left` or `insert_right`, which add a million in about 0.1 s.
