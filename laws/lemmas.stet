@@ -416,11 +416,12 @@ internal proof fn step_nears_match<T: Owned + Copy>(
       after.match_from_focus(limit, matches, children_of),
     )
   } by {
-    // Both search the new focus and its later siblings, and then what's right of its ancestors.
     fork = after.levels.size - 1
     last = after.levels[fork]
     top = path_of(after.levels[..fork])
     nodes = [after.focus] + last.right.reversed()
+
+    // Both search the new focus and its later siblings, and then what's right of its ancestors.
     prove identical(
       after.match_from_focus(limit, matches, children_of),
       first_match(nodes, last.left.size, limit - fork, matches, children_of)
