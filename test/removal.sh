@@ -27,6 +27,11 @@ test "the loop keeps a root that matches" {
   expect without_matches(node("7", leaves("7 1 7")), is_seven) == node("7", leaves("1"))
 }
 
+test "the loop keeps a node that only comes to match by losing its children" {
+  root = node("0", [node("1", leaves("2")), node("3")])
+  expect without_matches(root, item => item.children.is_empty()) == node("0", leaves("1"))
+}
+
 data Shape { is_match: Bool, children: List<Shape> }
 
 // Each node is named by its path, with a star if it matches.

@@ -35,6 +35,30 @@ test "cursors with the same path and tree are unequal if only one was edited" {
   expect edited != unedited
 }
 
+test "moving a node away and back leaves the cursor unequal, until it climbs out" {
+  var cursor = cursor_at(sample, [0])
+  var earlier = copy cursor
+  expect cursor.move_later(rebuild) and cursor.move_earlier(rebuild)
+  expect cursor.path() == [0] and cursor.tree(rebuild) == tree(sample) and cursor != earlier
+
+  cursor.to_root(rebuild)
+  earlier.to_root(rebuild)
+  expect cursor == earlier
+}
+
+test "a cursor's path and tree can be a key in its place" {
+  var places = Set<(List<Int>, Tree)>()
+  for _ in 0..2 {
+    var cursor = cursor_at(sample, [])
+    loop {
+      places.add((cursor.path(), cursor.tree(rebuild)))
+      if not cursor.next(Tree.child_list, rebuild) { break }
+    }
+  }
+
+  expect places.size == 7
+}
+
 // All that a caller can find out about a cursor. Two should be equal just when this is.
 data View {
   focus: Tree,

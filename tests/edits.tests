@@ -109,6 +109,7 @@ test "the root can't be removed" {
   var cursor = copy start
   expect cursor.remove(rebuild) fails AtRoot {}
   expect cursor == start
+  expect AtRoot {}.text() == "the root of a tree can't be removed or given a sibling"
 }
 
 test "an only child stays if its parent refuses to be empty" {

@@ -22,6 +22,12 @@ test "a destination is read with the focus still in the tree" {
   expect_at(moved([2, 0], [], 0), "r(z a(x y) b c)", "z", [0])
 }
 
+test "a node moves into an earlier sibling, up to an ancestor, or deep into a later sibling" {
+  expect_at(moved([2], [0], 1), "r(a(x c(z) y) b)", "c(z)", [0, 1])
+  expect_at(moved([0, 0], [], 3), "r(a(y) b c(z) x)", "x", [3])
+  expect_at(moved([0], [2, 0], 0), "r(b c(z(a(x y))))", "a(x y)", [1, 0, 0])
+}
+
 const impossible_for_a: List<(List<Int>, Int)> = [
   ([0], 0),
   ([0, 1], 0),

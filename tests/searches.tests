@@ -1,6 +1,7 @@
 import zipper { Zipper }
 import ./trees {
-  Locked, Tree, children_of, cursor_at, preorder, rebuild, rebuild_unlocked, refuse, tree,
+  Locked, Tree, children_of, cursor_at, preorder, rebuild, rebuild_noting, rebuild_unlocked, refuse,
+  tree,
 }
 
 const sample = "r(a(x y) b c(z))"
@@ -86,4 +87,16 @@ test "a search whose rebuild fails on the way to its match leaves the cursor as 
 
   // A match that's inside the refused node doesn't need it.
   expect cursor.find_next(node => node.label == "b", children_of, rebuild_unlocked)
+}
+
+test "a search goes back into an edit that a jump left, and rebuilds nothing more" {
+  var cursor = cursor_at(sample, [2, 0]), rebuilt = List<Text>()
+  cursor.replace(tree("w"))
+  expect cursor.go_to([0, 1], children_of, (node, take children) => {
+    rebuild_noting(edit rebuilt, node, children)
+  })
+
+  expect cursor.focus == tree("y") and rebuilt == ["c"]
+  expect cursor.find_next(node => node.label == "w", children_of, refuse)
+  expect cursor.path() == [2, 0] and cursor.tree(rebuild) == tree("r(a(x y) b c(w))")
 }

@@ -83,3 +83,9 @@ pub fn cursor_at(text: Str, path: [Int]) -> Zipper<Tree> {
   for index in path { expect cursor.down(children_of, index) }
   cursor
 }
+
+// Rebuilds a node, and adds its label to a list.
+pub fn rebuild_noting(edit labels: List<Text>, node: Tree, take children: List<Tree>) -> Tree {
+  labels.push(node.label)
+  rebuild(node, children)
+}

@@ -1,5 +1,7 @@
 import zipper { AtRoot, Zipper }
-import ./trees { Locked, Tree, children_of, cursor_at, preorder, rebuild, rebuild_unlocked, tree }
+import ./trees {
+  Locked, Tree, children_of, cursor_at, preorder, rebuild, rebuild_noting, rebuild_unlocked, tree,
+}
 
 // Walks to the end, and returns the labels that it meets, starting with the focus's.
 fn finish_walk(edit cursor: Zipper<Tree>) -> Text {
@@ -62,6 +64,26 @@ test "a walk that removes subtrees visits every other node once" {
 
   expect visited == "axbcxdexfgx" and cursor.focus == tree("g")
   expect cursor.tree(rebuild) == tree("a(b(c) d(e) f(g))")
+}
+
+test "a walk's removal rebuilds the ancestors that it climbs out of, innermost first" {
+  var cursor = cursor_at("r(a(b(c d)) e)", [0, 0, 1]), rebuilt = List<Text>()
+  expect cursor.remove_and_skip((node, take children) => {
+    rebuild_noting(edit rebuilt, node, children)
+  })
+
+  expect rebuilt == ["b", "a"] and cursor.focus == tree("e")
+  expect cursor.tree(rebuild) == tree("r(a(b(c)) e)")
+}
+
+test "a walk that removes its last node only rebuilds the parent that it lands on" {
+  var cursor = cursor_at("r(a(b(c)))", [0, 0, 0]), rebuilt = List<Text>()
+  expect not cursor.remove_and_skip((node, take children) => {
+    rebuild_noting(edit rebuilt, node, children)
+  })
+
+  expect rebuilt == ["b"] and cursor.focus == tree("b")
+  expect cursor.tree(rebuild) == tree("r(a(b))")
 }
 
 test "a walk can't remove the root" {
