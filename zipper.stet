@@ -11,7 +11,9 @@ import ./laws/plain {
   with_children_at, with_node_at,
 }
 
-part laws/lemmas
+// The definitions that the claims are written in, each with its subject's lemmas. None is compiled.
+part theory/whole_tree, theory/in_step, theory/paths, theory/walks, theory/searches
+part theory/removals, theory/comparisons
 
 must only panic explicitly
 
@@ -849,201 +851,4 @@ fn enclose<T: Owned + Copy, E>(levels: [Level<T>], take subtree: T, rebuild: Reb
   }
 
   subtree
-}
-
-// The claims above are written in terms of these definitions, which are never compiled.
-
-// The ancestors of the focus as the cursor last saw them, starting with the root.
-internal spec fn Zipper.ancestors(self) -> [T] { @levels.map(level => level.parent) }
-
-// The ancestors that are waiting to be rebuilt, since there's an edit below them.
-internal spec fn Zipper.waiting(self) -> [T] { @ancestors()[..@stale] }
-
-// Whether the cursor still holds this tree at its root, with no edits to add to it.
-pub spec fn Zipper.holds_unedited(self, root: T) -> Bool {
-  @stale == 0 and identical(@stored_node(0), root)
-}
-
-// Whether each ancestor that isn't stale has the children that its level says it has, and each one
-// that's marked as inherited is. That's true of every cursor that has always been given this
-// `children_of`.
-pub spec fn Zipper.is_in_step(self, children_of: ChildrenOf<T>) -> Bool {
-  are_in_step(@levels, @stale, @focus, children_of) and are_marked_truly(@levels, children_of)
-}
-
-spec fn are_marked_truly<T: Owned + Copy>(levels: [Level<T>], children_of: ChildrenOf<T>) -> Bool {
-  every depth in 0..levels.size {
-    if levels[depth].is_inherited {
-      depth > 0 and levels[depth - 1].leads_to(levels[depth].parent, children_of)
-    }
-  }
-}
-
-// Whether the level's parent has this child at the cursor's place.
-spec fn Level.leads_to(self, child: T, children_of: ChildrenOf<T>) -> Bool {
-  children = children_of(@parent)
-  @left.size < children.size and identical(children[@left.size], child)
-}
-
-// Whether two cursors are the same in all but their marks, which only `==` reads.
-internal spec fn Zipper.is_like(self, other: Zipper<T>) -> Bool {
-  identical(@focus, other.focus)
-    and @stale == other.stale
-    and @levels.size == other.levels.size
-    and every depth in 0..@levels.size { @levels[depth].is_like(other.levels[depth]) }
-}
-
-spec fn Level.is_like(self, other: Level<T>) -> Bool {
-  identical(@parent, other.parent)
-    and identical(@left, other.left)
-    and identical(@right, other.right)
-}
-
-spec fn are_in_step<T: Owned + Copy>(
-  levels: [Level<T>],
-  stale: Int,
-  focus: T,
-  children_of: ChildrenOf<T>,
-) -> Bool {
-  every depth in 0..levels.size {
-    if depth >= stale {
-      identical(
-        children_of(levels[depth].parent),
-        levels[depth].children(stored(levels, depth + 1, focus)),
-      )
-    }
-  }
-}
-
-spec fn stored<T: Owned + Copy>(levels: [Level<T>], depth: Int, focus: T) -> T {
-  if 0 <= depth < levels.size { levels[depth].parent } else { focus }
-}
-
-// What `tree` returns, or none if it fails.
-pub spec fn Zipper.whole<T: Owned + Copy, E>(self, rebuild: Rebuild<T, E>) -> T? {
-  enclosed(@levels[..@stale], @stored_node(@stale), rebuild)
-}
-
-// What `tree` would return if the focus were taken out, or none if it would fail.
-internal spec fn Zipper.without_focus<T: Owned + Copy, E>(self, rebuild: Rebuild<T, E>) -> T? {
-  last = try @levels.last()
-  parent = try rebuilt(last.parent, last.left + last.right.reversed(), rebuild)
-  enclosed(@levels[..@levels.size - 1], parent, rebuild)
-}
-
-spec fn enclosed<T: Owned + Copy, E>(levels: [Level<T>], subtree: T, rebuild: Rebuild<T, E>) -> T? {
-  last = levels.last() else return subtree
-  parent = try rebuilt(last.parent, last.children(subtree), rebuild)
-  enclosed(levels[..levels.size - 1], parent, rebuild)
-}
-
-spec fn Level.children(self, child: T) -> [T] { @left + [child] + @right.reversed() }
-
-spec fn Level.siblings(self) -> [T] { @left + @right.reversed() }
-
-// The children that the first level's parent would have if the focus were taken out.
-spec fn remaining_children<T: Owned + Copy, E>(levels: [Level<T>], rebuild: Rebuild<T, E>) -> [T]? {
-  last = try levels.last()
-  if levels.size == 1 { return last.siblings() }
-  parent = try rebuilt(last.parent, last.siblings(), rebuild)
-  levels[0].children(try enclosed(levels[1..levels.size - 1], parent, rebuild))
-}
-
-// Whether this cursor has the levels of another down to `fork`, where the other's focus has been
-// taken out, and from there just leads down to a gap.
-spec fn Zipper.forks_from<T: Owned + Copy, E>(
-  self,
-  other: Zipper<T>,
-  fork: Int,
-  children_of: ChildrenOf<T>,
-  rebuild: Rebuild<T, E>,
-) -> Bool {
-  if fork < 0 or fork >= min(@levels.size, other.levels.size) { return false }
-  children = remaining_children(other.levels[fork..], rebuild) else return false
-  last = @levels.size - 1
-  identical(@levels[..fork], other.levels[..fork])
-    and identical(@levels[fork].parent, other.levels[fork].parent)
-    and if fork == last {
-      identical(children, @levels[last].siblings())
-    } else {
-      identical(children, @levels[fork].children(@levels[fork + 1].parent))
-        and are_in_step(@levels[fork + 1..last], 0, @levels[last].parent, children_of)
-        and identical(children_of(@levels[last].parent), @levels[last].siblings())
-    }
-}
-
-// The levels that lead from this cursor's root to the focus of one whose root is this focus.
-spec fn Zipper.levels_into(self, branch: Zipper<T>) -> [Level<T>] {
-  top = branch.levels.first() else return @levels
-  @levels + branch.levels.with_item_at(0, Level { ..top, is_inherited: @is_focus_inherited() })
-}
-
-// Whether this cursor is the other one, after any number of steps sideways.
-spec fn Zipper.is_beside(self, other: Zipper<T>) -> Bool {
-  level = @levels.last() else return identical(self, other)
-  other_level = other.levels.last() else return false
-  @stale == other.stale
-    and identical(@levels[..@levels.size - 1], other.levels[..other.levels.size - 1])
-    and identical(level.parent, other_level.parent)
-    and level.is_inherited == other_level.is_inherited
-    and identical(level.children(@focus), other_level.children(other.focus))
-}
-
-// How many children the cursor sees for the node at a path, or none if it sees no such node.
-internal spec fn Zipper.child_count_at(self, path: [Int], children_of: ChildrenOf<T>) -> Int? {
-  fork = fork_depth(path, @path())
-  if fork == @levels.size { return child_count(@focus, path[fork..], children_of) }
-  children = @levels[fork].children(@focus)
-  if fork == path.size { return children.size }
-  if path[fork] < 0 or path[fork] >= children.size { return none }
-  child_count(children[path[fork]], path[fork + 1..], children_of)
-}
-
-pub spec fn Zipper.has_next_sibling(self) -> Bool {
-  @levels.last() is some(last) and not last.right.is_empty()
-}
-
-// The subtrees that a walk has yet to visit once it's done with the focus, in order.
-pub spec fn Zipper.ahead(self) -> [T] { right_of(@levels) }
-
-spec fn right_of<T: Owned + Copy>(levels: [Level<T>]) -> [T] {
-  last = levels.last() else return []
-  last.right.reversed() + right_of(levels[..levels.size - 1])
-}
-
-// What a search came to, if it gave this answer and left the cursor here.
-internal spec fn Zipper.outcome(self, is_found: Bool) -> Outcome<T> {
-  if is_found { :found(@path(), @focus) } else { :missed }
-}
-
-// The first match after the focus, by plain recursion that goes no deeper than `limit`.
-internal spec fn Zipper.next_match(
-  self,
-  limit: Int,
-  matches: Matches<T>,
-  children_of: ChildrenOf<T>,
-) -> Outcome<T> {
-  below = first_match(children_of(@focus), 0, limit - @levels.size, matches, children_of)
-  below.under(@path()).then(match_right_of(@levels, limit, matches, children_of))
-}
-
-spec fn match_right_of<T: Owned + Copy>(
-  levels: [Level<T>],
-  limit: Int,
-  matches: Matches<T>,
-  children_of: ChildrenOf<T>,
-) -> Outcome<T> {
-  last = levels.last() else return :missed
-  above = levels[..levels.size - 1]
-  later = last.later_match(limit - above.size, matches, children_of)
-  later.under(path_of(above)).then(match_right_of(above, limit, matches, children_of))
-}
-
-spec fn Level.later_match(
-  self,
-  height: Int,
-  matches: Matches<T>,
-  children_of: ChildrenOf<T>,
-) -> Outcome<T> {
-  first_match(@right.reversed(), @left.size + 1, height, matches, children_of)
 }
