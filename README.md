@@ -168,7 +168,7 @@ So have `rebuild` fail when a node has no room for a child. If it ignores the ch
 
 That an edit can't disturb the original tree or an earlier cursor follows from the language, in which each variable has its own value. It's tested too.
 
-The claims are in zipper.stet and laws/, and the definitions and lemmas that they use are in theory/. proved.stet checks them for a tree of plain Lists, one with Frozen children, and one that stands for any tree, whose nodes are numbers and whose functions are unknown.
+The claims are in zipper.stet, machinery/ and laws/, and the definitions and lemmas that they use are in theory/. proved.stet checks them for a tree of plain Lists, one with Frozen children, and one that stands for any tree, whose nodes are numbers and whose functions are unknown.
 
 ## What's only tested
 - That the failure you get is the one that `rebuild` gave.

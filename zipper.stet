@@ -11,6 +11,9 @@ import ./laws/plain {
   with_children_at, with_node_at,
 }
 
+// This file has the public calls and their claims. These have the private code behind them.
+part machinery/levels, machinery/moves, machinery/searches, machinery/rearrangements
+
 // The definitions that the claims are written in, each with its subject's lemmas. None is compiled.
 part theory/whole_tree, theory/in_step, theory/paths, theory/walks, theory/searches
 part theory/removals, theory/comparisons
@@ -37,37 +40,6 @@ pub type Zipper<T: Owned + Copy> {
   // all of its ancestors out of date, so these always come first.
   stale: Size,
 } where stale <= levels.size
-
-// An ancestor, and its children on either side of the one that leads to the focus. Both lists end
-// with the nearest sibling, so a step sideways takes constant time.
-type Level<T: Owned + Copy> {
-  parent: T,
-  left: List<T>,
-  right: List<T>,
-  // Whether `parent` is known to be the child that the level above's parent has at this place. It
-  // only saves `==` work, so false is always safe.
-  is_inherited: Bool = false,
-}
-
-// Equal cursors behave alike. Two that reached the same place by different edits may be unequal.
-Zipper<T: Equal> is Equal {
-  fn equals(self, other: Self) -> Bool {
-    if @stale != other.stale or @levels.size != other.levels.size { return false }
-    if @focus != other.focus { return false }
-
-    for depth, level in @levels {
-      twin = other.levels[depth]
-      if level.left != twin.left or level.right != twin.right { return false }
-
-      // Inherited parents were compared as part of the ones above. Comparing each again would take
-      // time with the square of the depth.
-      if level.is_inherited and twin.is_inherited { continue }
-      if level.parent != twin.parent { return false }
-    }
-
-    true
-  }
-}
 
 // Where the focus went after a removal, as seen from the subtree that was removed.
 pub type Landing = right | left | parent
@@ -503,352 +475,22 @@ pub fn Zipper.outdent<T: Owned + Copy, E>(edit self, rebuild: Rebuild<T, E>) -> 
   @move_to_ancestor(depth, @levels[depth].left.size + 1, rebuild)
 }
 
-// Moves the focus to a gap among the children of its ancestor at `depth`. Returns false if there's
-// no such gap, or it's next to the focus.
-fn Zipper.move_to_ancestor<T: Owned + Copy, E>(
-  edit self,
-  depth: Size,
-  gap: Int,
-  rebuild: Rebuild<T, E>,
-) -> Bool fails E {
-  require depth < @levels.size
+// Equal cursors behave alike. Two that reached the same place by different edits may be unequal.
+Zipper<T: Equal> is Equal {
+  fn equals(self, other: Self) -> Bool {
+    if @stale != other.stale or @levels.size != other.levels.size { return false }
+    if @focus != other.focus { return false }
 
-  index = @levels[depth].left.size
-  if gap < 0 or gap > @levels[depth].last_index() + 1 { return false }
-  if depth == @levels.size - 1 and index <= gap <= index + 1 { return false }
-  @relocate(depth, gap, [], rebuild)
-  true
-}
+    for depth, level in @levels {
+      twin = other.levels[depth]
+      if level.left != twin.left or level.right != twin.right { return false }
 
-// Moves the focus to a new place under its ancestor at `fork`. If `below` is empty, that's the
-// ancestor's gap at `index`. Otherwise it's in its other child at `index`, where those levels lead.
-fn Zipper.relocate<T: Owned + Copy, E>(
-  edit self,
-  fork: Size,
-  index: Int,
-  take below: List<Level<T>>,
-  rebuild: Rebuild<T, E>,
-) fails E {
-  require fork < @levels.size, 0 <= index <= @levels[fork].last_index() + 1
-  require below.is_empty()
-    or (index != @levels[fork].left.size and index <= @levels[fork].last_index())
-  claim if fails { identical(self, old self) }
-  claim if succeeds {
-    identical(@focus, old @focus) and @stale == @levels.size and @whole(rebuild) is not none
-  }
-
-  claim if succeeds {
-    identical(@levels[..fork], (old @levels)[..fork])
-      and identical(@levels[fork].parent, old @levels[fork].parent)
-      and identical(@levels[fork + 1..], below)
-      and identical(
-        remaining_children((old @levels)[fork..], rebuild),
-        some(
-          if below.is_empty() {
-            @levels[fork].siblings()
-          } else {
-            @levels[fork].children((old @levels[fork]).children(@focus)[index])
-          }
-        ),
-      )
-  }
-
-  claim if succeeds {
-    @path() == path_after_removal((old @path())[..fork] + [index] + path_of(below), old @path())
-  }
-
-  children = @children_without_focus(fork, rebuild)
-
-  // Taking the focus out moves its later siblings one place to the left.
-  is_shifted = fork == @levels.size - 1 and index > @levels[fork].left.size
-  var level =
-    Level.at_gap(@levels[fork].parent, children, if is_shifted { index - 1 } else { index })
-  if not below.is_empty() { _ = level.right.pop() }  // That child is the next level's parent.
-  below.insert(0, level)
-
-  // This only asks whether `rebuild` accepts the new ancestors. It may sort or collapse them, and
-  // then the focus couldn't be found in what it returns, so they stay stale, as after an edit.
-  _ = enclose(@levels[..fork], enclose(below, @focus, rebuild), rebuild)
-
-  @levels.truncate(fork)
-  @levels.append(below)
-  @stale = @levels.size
-  proof enclose_in_two(@levels, fork, @focus, rebuild)
-}
-
-// The children that the ancestor at `depth` would have if the focus were taken out of the tree.
-fn Zipper.children_without_focus<T: Owned + Copy, E>(
-  self,
-  depth: Size,
-  rebuild: Rebuild<T, E>,
-) -> List<T> fails E {
-  require depth < @levels.size
-  claim if succeeds {
-    result.size == @levels[depth].last_index() + (if depth == @levels.size - 1 { 0 } else { 1 })
-  }
-
-  claim if succeeds {
-    identical(remaining_children(@levels[depth..], rebuild), some(result[..]))
-  }
-
-  last = @levels.size - 1
-  siblings = @levels[last].left + @levels[last].right.reversed()
-  if depth == last { return siblings }
-
-  parent = rebuild(@levels[last].parent, siblings)
-  @levels[depth].around(enclose(@levels[depth + 1..last], parent, rebuild))
-}
-
-// Moves to the ancestor at `depth`, or stays if that's the focus's own depth.
-fn Zipper.climb_to<T: Owned + Copy, E>(edit self, depth: Size, rebuild: Rebuild<T, E>) fails E {
-  require depth <= @levels.size
-  claim identical(if succeeds { @whole(rebuild) } else { none }, (old self).whole(rebuild))
-  claim if succeeds { identical(@levels, (old @levels)[..depth]) }
-
-  if depth < @stale {
-    proof enclose_in_two(@levels[..@stale], depth, @stored_node(@stale), rebuild)
-    @replace_ancestor(depth, @rebuilt_ancestor(depth, rebuild))
-  } else if depth < @levels.size {
-    @levels.truncate(depth + 1)
-    @focus = @levels.remove(depth).parent
-  }
-}
-
-// Takes one step of a walk with a cursor that has no edits, and so needs no `rebuild`.
-fn Zipper.next_unedited(edit self, children_of: ChildrenOf<T>) -> Bool {
-  proved require @stale == 0
-  claim if result {
-    @follows(old self, children_of)
-  } else {
-    identical(self, old self) and @is_at_end(children_of)
-  }
-
-  claim @holds_unedited((old self).stored_node(0))
-  claim if (old self).is_in_step(children_of) { @is_in_step(children_of) }
-
-  @next(children_of, (node, take _) => node)
-}
-
-// Moves sideways to the sibling at `index`.
-fn Zipper.step_to(edit self, index: Int) {
-  claim @is_beside(old self)
-  claim if (old self).levels.last() is some(level) and 0 <= index <= level.last_index() {
-    @path() == parent_path(old @path()) + [index]
-  }
-
-  edit level = @levels.last() else return
-  while level.left.size < index and level.right.pop() is some(sibling) {
-    level.left.push(replace(edit @focus, sibling))
-  }
-
-  while level.left.size > index and level.left.pop() is some(sibling) {
-    level.right.push(replace(edit @focus, sibling))
-  }
-}
-
-// Moves down to the place of an unedited cursor whose root is the focus.
-fn Zipper.enter(edit self, take branch: Zipper<T>) {
-  claim identical(@levels, (old self).levels_into(old branch))
-    and identical(@focus, old branch.focus)
-  claim @stale == old @stale and @path() == old @path() + (old branch).path()
-
-  if edit branch.levels.first() is some(top) { top.is_inherited = @is_focus_inherited() }
-  @levels.append(branch.levels)
-  @focus = branch.focus
-}
-
-// Puts a subtree in the place of the ancestor at `depth`, and moves to it.
-fn Zipper.replace_ancestor(edit self, depth: Size, take subtree: T) {
-  require depth < @levels.size
-
-  @focus = subtree
-  @stale = depth
-  @levels.truncate(depth)
-}
-
-// Returns the stale ancestor at `depth` with the edits below it.
-fn Zipper.rebuilt_ancestor<T: Owned + Copy, E>(self, depth: Size, rebuild: Rebuild<T, E>) -> T
-    fails E {
-  require depth < @stale
-
-  enclose(@levels[depth..@stale], @stored_node(@stale), rebuild)
-}
-
-// Whether the focus has a parent that's up to date, and so holds it at its place.
-fn Zipper.is_focus_inherited(self) -> Bool { @stale < @levels.size }
-
-// The deepest level that has children left to walk.
-fn Zipper.nearest_fork(self) -> Size? {
-  claim if result is some(fork) { fork < @levels.size }
-
-  @levels.find_last_where(level => not level.right.is_empty())
-}
-
-// The depth of the last node that's on both this path and the cursor's own.
-fn Zipper.shared_depth(self, path: [Int]) -> Size {
-  claim result <= path.size and result <= @levels.size
-  claim result == fork_depth(path, @path())
-
-  var depth = 0
-  while depth < min(path.size, @levels.size) and path[depth] == @levels[depth].left.size {
-    depth += 1
-  }
-
-  depth
-}
-
-// The node at `depth` on the way to the focus, which is up to date unless its level is stale.
-fn Zipper.stored_node(self, depth: Size) -> read T {
-  require depth <= @levels.size
-
-  if depth == @levels.size { @focus } else { @levels[depth].parent }
-}
-
-// Returns the level for a new child that goes in a gap among these children.
-fn Level.at_gap(take parent: T, take children: List<T>, gap: Int) -> Level<T> {
-  require 0 <= gap <= children.size
-
-  var right = children.split_off(gap)
-  right.reverse()
-  Level { parent, left: children, right }
-}
-
-// All of the level's children from left to right, with `child` between the siblings.
-fn Level.around(self, take child: T) -> List<T> {
-  claim result.size == @left.size + 1 + @right.size
-
-  var children = copy @left
-  children.push(child)
-  children.append(@right.reversed())
-  children
-}
-
-// Follows a path from the level's parent into one of the siblings, and returns a cursor whose root
-// is that sibling. It's none if there's no such sibling, or no such node in it.
-fn Level.branch(self, path: [Int], children_of: ChildrenOf<T>) -> Zipper<T>? {
-  // `move_to` needs these bounds to prove a guard. They're a claim of their own, since an installed
-  // copy's check can't use them for that if they're joined to the longer one below.
-  claim if result is not none {
-    path.size > 0 and 0 <= path[0] <= @last_index() and path[0] != @left.size
-  }
-
-  claim if result is some(cursor) {
-    cursor.holds_unedited(@children(@parent)[path[0]])
-      and cursor.is_in_step(children_of)
-      and cursor.path() == path[1..]
-  }
-
-  claim if path.size > 0 and 0 <= path[0] <= @last_index() and path[0] != @left.size {
-    identical(result?.focus, node_at(@children(@parent)[path[0]], path[1..], children_of))
-  }
-
-  index = try path.first()
-  if index < 0 { return none }
-  sibling = if index < @left.size { @left[index] } else { try @right.get(@last_index() - index) }
-  descend(sibling, path[1..], children_of)
-}
-
-// Returns the index of the first later sibling that matches or has a match below it. In the second
-// case it also returns a cursor on that match, whose root is the sibling.
-fn Level.find_later(self, matches: Matches<T>, children_of: ChildrenOf<T>) -> (Int, Zipper<T>?)? {
-  claim if result is some((index, _)) { @left.size < index <= @last_index() }
-  claim if result is some((index, none)) { matches(@children(@parent)[index]) }
-  claim if result is some((index, some(cursor))) {
-    cursor.holds_unedited(@children(@parent)[index])
-      and cursor.is_in_step(children_of)
-      and matches(cursor.focus)
-  }
-
-  claim every height: Int {
-    @later_match(height, matches, children_of).allows(match result {
-      some((index, some(cursor))) => :found([index] + cursor.path(), cursor.focus)
-      some((index, none)) => :found([index], @children(@parent)[index])
-      none => :missed
-    })
-  }
-
-  for at, sibling in reverse @right {
-    invariant every height: Int {
-      @later_match(height, matches, children_of).allows(
-        first_match(@right[..at].reversed(), @last_index() + 1 - at, height, matches, children_of)
-      )
+      // Inherited parents were compared as part of the ones above. Comparing each again would take
+      // time with the square of the depth.
+      if level.is_inherited and twin.is_inherited { continue }
+      if level.parent != twin.parent { return false }
     }
 
-    prove identical(@right[..at + 1].reversed()[1..], @right[..at].reversed())
-    index = @last_index() - at
-    if matches(sibling) { return (index, none) }
-    if find_below(sibling, matches, children_of) is some(branch) { return (index, branch) }
+    true
   }
-
-  none
-}
-
-// The index of the parent's last child.
-fn Level.last_index(self) -> Int { @left.size + @right.size }
-
-// Returns a cursor on the node at a path in a tree, if there is one.
-fn descend<T: Owned + Copy>(take root: T, path: [Int], children_of: ChildrenOf<T>) -> Zipper<T>? {
-  claim identical(result?.focus, node_at(root, path, children_of))
-  claim if result is some(cursor) {
-    cursor.holds_unedited(root) and cursor.is_in_step(children_of) and cursor.path() == path
-  }
-
-  var cursor = Zipper.new(root)
-  for depth, index in path {
-    proof path_in_two(old root, path, depth + 1, children_of)
-    if not cursor.down(children_of, index) { return none }
-  }
-
-  cursor
-}
-
-// Returns a cursor on the first match below the root of a tree, if there is one.
-fn find_below<T: Owned + Copy>(
-  take root: T,
-  matches: Matches<T>,
-  children_of: ChildrenOf<T>,
-) -> Zipper<T>? {
-  claim if result is some(cursor) {
-    cursor.holds_unedited(root) and cursor.is_in_step(children_of) and matches(cursor.focus)
-  }
-
-  claim every height: Int {
-    first_match(children_of(root), 0, height, matches, children_of)
-      .allows(if result is some(cursor) { :found(cursor.path(), cursor.focus) } else { :missed })
-  }
-
-  var cursor = Zipper.new(root)
-  loop {
-    invariant every height: Int {
-      first_match(children_of(old root), 0, height, matches, children_of)
-        .allows(cursor.next_match(height, matches, children_of))
-    }
-
-    spec before = cursor
-    if not cursor.next_unedited(children_of) {
-      proof no_match_after_the_end(cursor, matches, children_of)
-      return none
-    }
-
-    proof step_nears_match(before, cursor, matches, children_of)
-    if matches(cursor.focus) { return cursor }
-  }
-}
-
-// Rebuilds each level's parent around a subtree, innermost first, and returns the outermost. This
-// only reads the levels, so that a `rebuild` that fails partway up can't leave a cursor half moved.
-fn enclose<T: Owned + Copy, E>(levels: [Level<T>], take subtree: T, rebuild: Rebuild<T, E>) -> T
-    fails E {
-  claim identical(enclosed(levels, subtree, rebuild), if succeeds { some(result) } else { none })
-
-  for at, level in reverse levels {
-    invariant identical(
-      enclosed(levels[..at], subtree, rebuild),
-      enclosed(levels, old subtree, rebuild),
-    )
-
-    subtree = rebuild(level.parent, level.around(subtree))
-  }
-
-  subtree
 }

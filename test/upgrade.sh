@@ -15,3 +15,4 @@ add "$scratch/earlier"
 rm -r "$STET_CACHE"
 add "$package"
 cmp "$package/zipper.stet" deps/local.zipper/zipper.stet
+diff -r "$package/machinery" deps/local.zipper/machinery

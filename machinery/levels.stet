@@ -1,0 +1,71 @@
+// How the cursor holds the way back to the root, and rebuilds the ancestors on it.
+part of zipper
+
+// An ancestor, and its children on either side of the one that leads to the focus. Both lists end
+// with the nearest sibling, so a step sideways takes constant time.
+type Level<T: Owned + Copy> {
+  parent: T,
+  left: List<T>,
+  right: List<T>,
+  // Whether `parent` is known to be the child that the level above's parent has at this place. It
+  // only saves `==` work, so false is always safe.
+  is_inherited: Bool = false,
+}
+
+// Returns the level for a new child that goes in a gap among these children.
+fn Level.at_gap(take parent: T, take children: List<T>, gap: Int) -> Level<T> {
+  require 0 <= gap <= children.size
+
+  var right = children.split_off(gap)
+  right.reverse()
+  Level { parent, left: children, right }
+}
+
+// The index of the parent's last child.
+fn Level.last_index(self) -> Int { @left.size + @right.size }
+
+// All of the level's children from left to right, with `child` between the siblings.
+fn Level.around(self, take child: T) -> List<T> {
+  claim result.size == @left.size + 1 + @right.size
+
+  var children = copy @left
+  children.push(child)
+  children.append(@right.reversed())
+  children
+}
+
+// The node at `depth` on the way to the focus, which is up to date unless its level is stale.
+fn Zipper.stored_node(self, depth: Size) -> read T {
+  require depth <= @levels.size
+
+  if depth == @levels.size { @focus } else { @levels[depth].parent }
+}
+
+// Whether the focus has a parent that's up to date, and so holds it at its place.
+fn Zipper.is_focus_inherited(self) -> Bool { @stale < @levels.size }
+
+// Returns the stale ancestor at `depth` with the edits below it.
+fn Zipper.rebuilt_ancestor<T: Owned + Copy, E>(self, depth: Size, rebuild: Rebuild<T, E>) -> T
+    fails E {
+  require depth < @stale
+
+  enclose(@levels[depth..@stale], @stored_node(@stale), rebuild)
+}
+
+// Rebuilds each level's parent around a subtree, innermost first, and returns the outermost. This
+// only reads the levels, so that a `rebuild` that fails partway up can't leave a cursor half moved.
+fn enclose<T: Owned + Copy, E>(levels: [Level<T>], take subtree: T, rebuild: Rebuild<T, E>) -> T
+    fails E {
+  claim identical(enclosed(levels, subtree, rebuild), if succeeds { some(result) } else { none })
+
+  for at, level in reverse levels {
+    invariant identical(
+      enclosed(levels[..at], subtree, rebuild),
+      enclosed(levels, old subtree, rebuild),
+    )
+
+    subtree = rebuild(level.parent, level.around(subtree))
+  }
+
+  subtree
+}
