@@ -158,14 +158,7 @@ pub fn Zipper.go_to<T: Owned + Copy, E>(
   } else {
     // The node is found first, so that a path that leads nowhere rebuilds nothing.
     branch = @levels[fork].branch(path[fork..], children_of) else return false
-    @climb_to(fork + 1, rebuild)
-    spec climbed = self
-    @step_to(path[fork])
-    proof sideways_changes_nothing(climbed, self, children_of, rebuild)
-    spec stepped = self
-    spec entered = branch
-    @enter(branch)
-    proof entering_changes_nothing(stepped, entered, self, children_of, rebuild)
+    @cross_to(fork, path[fork], branch, children_of, rebuild)
   }
 
   true
@@ -352,18 +345,7 @@ pub fn Zipper.find_next<T: Owned + Copy, E>(
     }
 
     (index, below) = @levels[fork].find_later(matches, children_of) else continue
-    @climb_to(fork + 1, rebuild)
-    prove if (old self).is_in_step(children_of) { @is_in_step(children_of) }
-    spec climbed = self
-    @step_to(index)
-    proof sideways_changes_nothing(climbed, self, children_of, rebuild)
-    if take below is some(branch) {
-      spec stepped = self
-      spec entered = branch
-      @enter(branch)
-      proof entering_changes_nothing(stepped, entered, self, children_of, rebuild)
-    }
-
+    @cross_to(fork, index, below, children_of, rebuild)
     return true
   }
 

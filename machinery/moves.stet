@@ -62,6 +62,47 @@ fn descend<T: Owned + Copy>(take root: T, path: [Int], children_of: ChildrenOf<T
   cursor
 }
 
+// Moves to the child at `index` of the ancestor at `fork`. If there's a branch, which is an
+// unedited cursor whose root is that child, it goes on down to that cursor's place.
+inline fn Zipper.cross_to<T: Owned + Copy, E>(
+  edit self,
+  fork: Size,
+  index: Int,
+  take branch: Zipper<T>?,
+  children_of: ChildrenOf<T>,
+  rebuild: Rebuild<T, E>,
+) fails E {
+  spec level = old @levels[fork]
+  spec child = level.children(level.parent)[index]
+
+  require fork < @levels.size
+  proved require 0 <= index <= level.last_index() and index != level.left.size
+  proved require if branch is some(below) {
+    below.holds_unedited(child) and below.is_in_step(children_of)
+  }
+
+  claim if fails { identical(self, old self) }
+  claim if succeeds {
+    @path() == (old @path())[..fork] + [index] + (branch?.path() else [])
+      and identical(@focus, branch?.focus else child)
+  }
+
+  claim identical(if succeeds { @whole(rebuild) } else { none }, (old self).whole(rebuild))
+  claim if (old self).is_in_step(children_of) { @is_in_step(children_of) }
+
+  @climb_to(fork + 1, rebuild)
+  prove if (old self).is_in_step(children_of) { @is_in_step(children_of) }
+  spec climbed = self
+  @step_to(index)
+  proof sideways_changes_nothing(climbed, self, children_of, rebuild)
+  if take branch is some(below) {
+    spec stepped = self
+    spec entered = below
+    @enter(below)
+    proof entering_changes_nothing(stepped, entered, self, children_of, rebuild)
+  }
+}
+
 // Moves to the ancestor at `depth`, or stays if that's the focus's own depth.
 fn Zipper.climb_to<T: Owned + Copy, E>(edit self, depth: Size, rebuild: Rebuild<T, E>) fails E {
   require depth <= @levels.size
