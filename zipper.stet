@@ -375,10 +375,7 @@ pub fn Zipper.remove_and_skip<T: Owned + Copy, E>(edit self, rebuild: Rebuild<T,
     proof finished_levels_add_nothing(@levels, fork + 1)
 
     // A `remove` and then a `skip` would be left half done if the skip's rebuild failed.
-    last = @levels.size - 1
-    parent = rebuild(@levels[last].parent, @levels[last].left)
-    proof enclose_in_two(@levels[..last], fork + 1, parent, rebuild)
-    @replace_ancestor(fork + 1, enclose(@levels[fork + 1..last], parent, rebuild))
+    @replace_ancestor(fork + 1, @ancestor_without_focus(fork + 1, rebuild))
     return @right()
   }
 

@@ -34,6 +34,12 @@ fn Level.around(self, take child: T) -> List<T> {
   children
 }
 
+// The level's children from left to right, apart from the one that leads to the focus.
+inline fn Level.other_children(self) -> List<T> {
+  // `remove_and_skip` only asks when there's none on the right, and is quicker with a plain copy.
+  if @right.is_empty() { @left } else { @left + @right.reversed() }
+}
+
 // The node at `depth` on the way to the focus, which is up to date unless its level is stale.
 fn Zipper.stored_node(self, depth: Size) -> read T {
   require depth <= @levels.size
@@ -50,6 +56,24 @@ fn Zipper.rebuilt_ancestor<T: Owned + Copy, E>(self, depth: Size, rebuild: Rebui
   require depth < @stale
 
   enclose(@levels[depth..@stale], @stored_node(@stale), rebuild)
+}
+
+// Returns the ancestor at `depth` as it would be if the focus were taken out of the tree.
+inline fn Zipper.ancestor_without_focus<T: Owned + Copy, E>(
+  self,
+  depth: Size,
+  rebuild: Rebuild<T, E>,
+) -> T fails E {
+  require depth < @levels.size
+  claim identical(
+    @without_focus(rebuild),
+    if succeeds { enclosed(@levels[..depth], result, rebuild) } else { none },
+  )
+
+  last = @levels.size - 1
+  parent = rebuild(@levels[last].parent, @levels[last].other_children())
+  proof enclose_in_two(@levels[..last], depth, parent, rebuild)
+  enclose(@levels[depth..last], parent, rebuild)
 }
 
 // Rebuilds each level's parent around a subtree, innermost first, and returns the outermost. This

@@ -89,10 +89,6 @@ fn Zipper.children_without_focus<T: Owned + Copy, E>(
     identical(remaining_children(@levels[depth..], rebuild), some(result[..]))
   }
 
-  last = @levels.size - 1
-  siblings = @levels[last].left + @levels[last].right.reversed()
-  if depth == last { return siblings }
-
-  parent = rebuild(@levels[last].parent, siblings)
-  @levels[depth].around(enclose(@levels[depth + 1..last], parent, rebuild))
+  if depth == @levels.size - 1 { return @levels[depth].other_children() }
+  @levels[depth].around(@ancestor_without_focus(depth + 1, rebuild))
 }
