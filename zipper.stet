@@ -87,8 +87,7 @@ pub fn Zipper.down(edit self, children_of: ChildrenOf<T>, index: Int = 0) -> Boo
   var left = children_of(@focus)
   if index < 0 or index >= left.size { return false }
 
-  var right = left.split_off(index + 1)
-  right.reverse()
+  right = split_off_right(edit left, index + 1)
   parent = replace(edit @focus, left.remove(index))
   @levels.push(Level { parent, left, right, is_inherited: @is_focus_inherited() })
   true
@@ -406,7 +405,7 @@ pub fn Zipper.move_to<T: Owned + Copy, E>(
 
   var below = take branch.levels
   below.push(Level.at_gap(branch.focus, children, gap))
-  @relocate(fork, parent[fork], below, rebuild)
+  @move_into_child(fork, parent[fork], below, rebuild)
   true
 }
 
@@ -440,7 +439,7 @@ pub fn Zipper.indent<T: Owned + Copy, E>(
   level = @levels.last() else return false
   sibling = level.left.last() else return false
   below = Level { parent: sibling, left: children_of(sibling), right: [] }
-  @relocate(@levels.size - 1, level.left.size - 1, [below], rebuild)
+  @move_into_child(@levels.size - 1, level.left.size - 1, [below], rebuild)
   true
 }
 

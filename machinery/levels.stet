@@ -16,9 +16,26 @@ type Level<T: Owned + Copy> {
 fn Level.at_gap(take parent: T, take children: List<T>, gap: Int) -> Level<T> {
   require 0 <= gap <= children.size
 
+  right = split_off_right(edit children, gap)
+  Level { parent, left: children, right }
+}
+
+// Returns the level for the child at `index`, which it leaves out.
+fn Level.at_child(take parent: T, take children: List<T>, index: Int) -> Level<T> {
+  require 0 <= index < children.size
+
+  right = split_off_right(edit children, index + 1)
+  children.truncate(index)
+  Level { parent, left: children, right }
+}
+
+// Removes the children after a gap, and returns them as a level keeps them, with the nearest last.
+inline fn split_off_right<T: Owned>(edit children: List<T>, gap: Int) -> List<T> {
+  require 0 <= gap <= children.size
+
   var right = children.split_off(gap)
   right.reverse()
-  Level { parent, left: children, right }
+  right
 }
 
 // The index of the parent's last child.
