@@ -4,7 +4,7 @@
 import ./laws/comparisons
 import ./laws/edits { Edit }
 import ./laws/moves { Move }
-import ./laws/plain { is_lawful, is_lenient_twin }
+import ./laws/plain { is_ordinary, is_lenient_twin }
 import ./laws/rearrangements { Rearrangement }
 import ./laws/rebuilds
 import ./laws/searches
@@ -128,10 +128,10 @@ pub fn frozen_tree(inputs: Inputs<FrozenTree>, matches: pure fn(FrozenTree) -> B
   call_laws(inputs, matches, FrozenTree.children_of, FrozenTree.rebuild, FrozenTree.lenient)
 }
 
-// Some laws only apply to a lawful `rebuild`. This shows that ordinary ones are.
-pub proof fn both_trees_are_lawful() {
-  claim is_lawful(PlainTree.children_of, PlainTree.rebuild)
-  claim is_lawful(FrozenTree.children_of, FrozenTree.rebuild)
+// Some laws only apply to an ordinary `rebuild`. This shows that these two trees have one.
+pub proof fn both_trees_are_ordinary() {
+  claim is_ordinary(PlainTree.children_of, PlainTree.rebuild)
+  claim is_ordinary(FrozenTree.children_of, FrozenTree.rebuild)
 }
 
 // Another needs a twin of `rebuild`. This shows that one with its refusals left out will do.

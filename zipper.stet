@@ -6,7 +6,7 @@
 pub module
 
 import ./laws/plain {
-  Outcome, child_count, children_at, first_match, fork_depth, is_lawful, is_lenient_twin, node_at,
+  Outcome, child_count, children_at, first_match, fork_depth, is_ordinary, is_lenient_twin, node_at,
   parent_path, path_after_removal, path_in_two, rebuilt, sibling_path, subtrees_after,
   with_children_at, with_node_at,
 }
@@ -36,10 +36,10 @@ pub type Zipper<T: Owned + Copy> {
   pub readonly focus: T,
   // One for each ancestor of the focus, starting with the root.
   levels: List<Level<T>>,
-  // How many of the levels have a parent that doesn't show the edits below it yet. An edit puts
-  // all of its ancestors out of date, so these always come first.
-  stale: Size,
-} where stale <= levels.size
+  // How many ancestors are waiting to be rebuilt, and so don't show the edits below them yet. An
+  // edit leaves all of its ancestors waiting, so their levels always come first.
+  waiting_count: Size,
+} where waiting_count <= levels.size
 
 // Where the focus went after a removal, as seen from the subtree that was removed.
 pub type Landing = right | left | parent
@@ -57,7 +57,7 @@ AtRoot is Shown {
 pub fn Zipper.new(take root: T) -> Zipper<T> {
   claim identical(result.focus, root) and result.path().is_empty()
 
-  Zipper { focus: root, levels: [], stale: 0 }
+  Zipper { focus: root, levels: [], waiting_count: 0 }
 }
 
 // The number of ancestors that the focus has, which is 0 at the root.
@@ -74,7 +74,7 @@ pub fn Zipper.path(self) -> List<Int> { @levels.map(level => level.left.size) }
 pub fn Zipper.tree<T: Owned + Copy, E>(self, rebuild: Rebuild<T, E>) -> T fails E {
   claim identical(@whole(rebuild), if succeeds { some(result) } else { none })
 
-  if @stale == 0 { @stored_node(0) } else { @rebuilt_ancestor(0, rebuild) }
+  if @waiting_count == 0 { @stored_node(0) } else { @rebuilt_ancestor(0, rebuild) }
 }
 
 // Moves to the first child, or to the one at `index`. Returns false if there's no such child.
@@ -169,7 +169,7 @@ pub fn Zipper.replace(edit self, take subtree: T) {
   claim @path() == old @path()
 
   @focus = subtree
-  @stale = @levels.size
+  @waiting_count = @levels.size
 }
 
 // Adds a sibling just before the focus, and stays where it is.
@@ -181,7 +181,7 @@ pub fn Zipper.insert_left(edit self, take subtree: T) fails AtRoot {
 
   edit level = @levels.last() else fail AtRoot {}
   level.left.push(subtree)
-  @stale = @levels.size
+  @waiting_count = @levels.size
 }
 
 // Adds a sibling just after the focus, and stays where it is.
@@ -196,7 +196,7 @@ pub fn Zipper.insert_right(edit self, take subtree: T) fails AtRoot {
 
   edit level = @levels.last() else fail AtRoot {}
   level.right.push(subtree)
-  @stale = @levels.size
+  @waiting_count = @levels.size
 }
 
 // Gives the focus a new first child, and stays on the focus.
@@ -272,7 +272,7 @@ pub fn Zipper.remove<T: Owned + Copy, E>(edit self, rebuild: Rebuild<T, E>) -> R
   }
 
   if landing is :parent { _ = @levels.pop() }
-  @stale = @levels.size
+  @waiting_count = @levels.size
   Removal { subtree: replace(edit @focus, node), landing }
 }
 
@@ -326,7 +326,8 @@ pub fn Zipper.find_next<T: Owned + Copy, E>(
   claim if succeeds and result { matches(@focus) } else { identical(self, old self) }
   claim identical(if succeeds { @whole(rebuild) } else { none }, (old self).whole(rebuild))
   claim if (old self).is_in_step(children_of) { @is_in_step(children_of) }
-  claim @stale <= old @stale and identical(@waiting(), (old self).waiting()[..@stale])
+  claim @waiting_count <= old @waiting_count
+    and identical(@waiting(), (old self).waiting()[..@waiting_count])
 
   // The match is found before the cursor moves, so a miss or a refusal leaves nothing to undo.
   // Keeping a copy to go back to would make each search pay for every ancestor and sibling.
@@ -456,7 +457,7 @@ pub fn Zipper.outdent<T: Owned + Copy, E>(edit self, rebuild: Rebuild<T, E>) -> 
 // Equal cursors behave alike. Two that reached the same place by different edits may be unequal.
 Zipper<T: Equal> is Equal {
   fn equals(self, other: Self) -> Bool {
-    if @stale != other.stale or @levels.size != other.levels.size { return false }
+    if @waiting_count != other.waiting_count or @levels.size != other.levels.size { return false }
     if @focus != other.focus { return false }
 
     for depth, level in @levels {

@@ -8,13 +8,13 @@ pub fn compare<T: Owned + Copy + Equal, E>(
   children_of: ChildrenOf<T>,
   rebuild: Rebuild<T, E>,
 ) -> Bool {
-  spec are_in_step = a.is_in_step(children_of) and b.is_in_step(children_of)
+  spec both_are_in_step = a.is_in_step(children_of) and b.is_in_step(children_of)
 
-  claim if are_in_step { result == a.is_like(b) }
+  claim if both_are_in_step { result == a.is_like(b) }
 
   // The harm that `==` must never do: to call two cursors equal though their trees or places
   // differ.
-  claim if are_in_step and result {
+  claim if both_are_in_step and result {
     identical(a.focus, b.focus)
       and a.path() == b.path()
       and identical(a.whole(rebuild), b.whole(rebuild))

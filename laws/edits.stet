@@ -1,7 +1,7 @@
 // What edits do to the whole tree.
 import ../zipper { AtRoot, ChildrenOf, Rebuild, Zipper }
 import ./plain {
-  children_at, is_lawful, node_at, parent_path, rebuilt, with_children_at, with_node_at,
+  children_at, is_ordinary, node_at, parent_path, rebuilt, with_children_at, with_node_at,
 }
 
 pub type Edit =
@@ -55,7 +55,7 @@ pub fn make_edit<T: Owned + Copy, E>(
   claim if (old cursor).is_in_step(children_of) { cursor.is_in_step(children_of) }
 
   // An edit does to the whole tree what plain recursion would, and only fails if that would.
-  claim if is_lawful(children_of, rebuild)
+  claim if is_ordinary(children_of, rebuild)
       and (old cursor).is_in_step(children_of)
       and (old cursor).whole(rebuild) is some(before) {
     identical(
@@ -64,7 +64,7 @@ pub fn make_edit<T: Owned + Copy, E>(
     )
   }
 
-  proof if is_lawful(children_of, rebuild)
+  proof if is_ordinary(children_of, rebuild)
       and cursor.is_in_step(children_of)
       and cursor.whole(rebuild) is some(before) {
     zipper.edits_reach_tree(cursor, before, children_of, rebuild)
@@ -98,18 +98,18 @@ pub proof fn other_branches_are_spared<T: Owned + Copy, E>(
     parent_path(path)
   }
 
-  claim if is_lawful(children_of, rebuild)
+  claim if is_ordinary(children_of, rebuild)
       and edited(before, path, change, subtree, children_of, rebuild) is some(after) {
     agree_beside(before, after, changed, children_of)
   }
 
   prove every node: T {
-    if is_lawful(children_of, rebuild)
+    if is_ordinary(children_of, rebuild)
         and with_node_at(before, changed, node, children_of, rebuild) is some(after) {
       agree_beside(before, after, changed, children_of)
     }
   } by {
-    if is_lawful(children_of, rebuild)
+    if is_ordinary(children_of, rebuild)
         and with_node_at(before, changed, node, children_of, rebuild) is some(after) {
       only_the_path_changes(before, after, changed, node, children_of, rebuild)
     }
@@ -138,7 +138,7 @@ proof fn only_the_path_changes<T: Owned + Copy, E>(
   children_of: ChildrenOf<T>,
   rebuild: Rebuild<T, E>,
 ) {
-  require is_lawful(children_of, rebuild)
+  require is_ordinary(children_of, rebuild)
   require identical(with_node_at(before, path, subtree, children_of, rebuild), some(after))
   decreases path.size
 

@@ -40,9 +40,9 @@ pub spec fn rebuilt<T: Owned + Copy, E>(parent: T, children: [T], rebuild: Rebui
   some(rebuild(parent, children)) catch _ { none }
 }
 
-// Whether a rebuilt node has just the children that it was given, and is otherwise as it was: it
-// makes no difference to rebuild that node in place of the original.
-pub spec fn is_lawful<T: Owned + Copy, E>(
+// A `rebuild` is ordinary if its result has just the children that it was given, and is otherwise
+// as it was: it makes no difference to rebuild that result in place of the original node.
+pub spec fn is_ordinary<T: Owned + Copy, E>(
   children_of: ChildrenOf<T>,
   rebuild: Rebuild<T, E>,
 ) -> Bool {

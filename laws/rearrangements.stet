@@ -1,7 +1,7 @@
 // What rearrangements do to the cursor and to the whole tree.
 import ../zipper { ChildrenOf, Rebuild, Zipper }
 import ./plain {
-  child_count, fork_depth, is_lawful, is_lenient_twin, is_under, parent_path, path_after_removal,
+  child_count, fork_depth, is_ordinary, is_lenient_twin, is_under, parent_path, path_after_removal,
   sibling_path,
 }
 
@@ -82,7 +82,7 @@ pub fn reach_destination<T: Owned + Copy, E>(
 ) -> Bool fails E {
   spec from = old cursor.path()
 
-  claim if is_lawful(children_of, rebuild)
+  claim if is_ordinary(children_of, rebuild)
       and (old cursor).is_in_step(children_of)
       and (old cursor).whole(rebuild) is some(root) {
     if destination(root, from, how, children_of) is some(to)
@@ -93,7 +93,7 @@ pub fn reach_destination<T: Owned + Copy, E>(
     }
   }
 
-  proof if is_lawful(children_of, rebuild)
+  proof if is_ordinary(children_of, rebuild)
       and cursor.is_in_step(children_of)
       and cursor.whole(rebuild) is some(root) {
     zipper.paths_match_tree(cursor, root, new_parent(from, how), children_of, rebuild)

@@ -7,8 +7,8 @@ type Level<T: Owned + Copy> {
   parent: T,
   left: List<T>,
   right: List<T>,
-  // Whether `parent` is known to be the child that the level above's parent has at this place. It
-  // only saves `==` work, so false is always safe.
+  // Whether `parent` is known to be inherited: to be the child that the level above's parent has at
+  // this place. It only saves `==` work, so false is always safe.
   is_inherited: Bool = false,
 }
 
@@ -57,22 +57,22 @@ inline fn Level.other_children(self) -> List<T> {
   if @right.is_empty() { @left } else { @left + @right.reversed() }
 }
 
-// The node at `depth` on the way to the focus, which is up to date unless its level is stale.
+// The node at `depth` on the way to the focus. It shows every edit below it, unless it's waiting.
 fn Zipper.stored_node(self, depth: Size) -> read T {
   require depth <= @levels.size
 
   if depth == @levels.size { @focus } else { @levels[depth].parent }
 }
 
-// Whether the focus has a parent that's up to date, and so holds it at its place.
-fn Zipper.is_focus_inherited(self) -> Bool { @stale < @levels.size }
+// Whether the focus has a parent that isn't waiting, and so holds it at its place.
+fn Zipper.is_focus_inherited(self) -> Bool { @waiting_count < @levels.size }
 
-// Returns the stale ancestor at `depth` with the edits below it.
+// Returns the waiting ancestor at `depth` with the edits below it.
 fn Zipper.rebuilt_ancestor<T: Owned + Copy, E>(self, depth: Size, rebuild: Rebuild<T, E>) -> T
     fails E {
-  require depth < @stale
+  require depth < @waiting_count
 
-  enclose(@levels[depth..@stale], @stored_node(@stale), rebuild)
+  enclose(@levels[depth..@waiting_count], @stored_node(@waiting_count), rebuild)
 }
 
 // Returns the ancestor at `depth` as it would be if the focus were taken out of the tree.

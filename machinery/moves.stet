@@ -109,8 +109,8 @@ fn Zipper.climb_to<T: Owned + Copy, E>(edit self, depth: Size, rebuild: Rebuild<
   claim identical(if succeeds { @whole(rebuild) } else { none }, (old self).whole(rebuild))
   claim if succeeds { identical(@levels, (old @levels)[..depth]) }
 
-  if depth < @stale {
-    proof enclose_in_two(@levels[..@stale], depth, @stored_node(@stale), rebuild)
+  if depth < @waiting_count {
+    proof enclose_in_two(@levels[..@waiting_count], depth, @stored_node(@waiting_count), rebuild)
     @replace_ancestor(depth, @rebuilt_ancestor(depth, rebuild))
   } else if depth < @levels.size {
     @levels.truncate(depth + 1)
@@ -123,7 +123,7 @@ fn Zipper.replace_ancestor(edit self, depth: Size, take subtree: T) {
   require depth < @levels.size
 
   @focus = subtree
-  @stale = depth
+  @waiting_count = depth
   @levels.truncate(depth)
 }
 
@@ -148,7 +148,7 @@ fn Zipper.step_to(edit self, index: Int) {
 fn Zipper.enter(edit self, take branch: Zipper<T>) {
   claim identical(@levels, (old self).levels_into(old branch))
     and identical(@focus, old branch.focus)
-  claim @stale == old @stale and @path() == old @path() + (old branch).path()
+  claim @waiting_count == old @waiting_count and @path() == old @path() + (old branch).path()
 
   if edit branch.levels.first() is some(top) { top.is_inherited = @is_focus_inherited() }
   @levels.append(branch.levels)

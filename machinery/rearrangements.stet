@@ -77,18 +77,18 @@ fn Zipper.relocate<T: Owned + Copy, E>(
   require fork < @levels.size
   claim if fails { identical(self, old self) }
   claim if succeeds {
-    identical(@focus, old @focus) and @stale == @levels.size and @whole(rebuild) is not none
+    identical(@focus, old @focus) and @waiting_count == @levels.size and @whole(rebuild) is not none
   }
 
   claim if succeeds { identical(@levels, (old @levels)[..fork] + levels) }
 
   // This only asks whether `rebuild` accepts the new ancestors. It may sort or collapse them, and
-  // then the focus couldn't be found in what it returns, so they stay stale, as after an edit.
+  // then the focus couldn't be found in what it returns, so they stay waiting, as after an edit.
   _ = enclose(@levels[..fork], enclose(levels, @focus, rebuild), rebuild)
 
   @levels.truncate(fork)
   @levels.append(levels)
-  @stale = @levels.size
+  @waiting_count = @levels.size
   proof enclose_in_two(@levels, fork, @focus, rebuild)
 }
 

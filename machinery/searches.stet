@@ -71,7 +71,7 @@ fn find_below<T: Owned + Copy>(
 
 // Takes one step of a walk with a cursor that has no edits, and so needs no `rebuild`.
 fn Zipper.next_unedited(edit self, children_of: ChildrenOf<T>) -> Bool {
-  proved require @stale == 0
+  proved require @waiting_count == 0
   claim if result {
     @follows(old self, children_of)
   } else {

@@ -1,10 +1,10 @@
 // Which cursors `==` should call equal, and what such cursors have in common.
 part of zipper
 
-// Whether two cursors are the same in all but their marks, which only `==` reads.
+// Whether two cursors are the same in all but `is_inherited`, which only `==` reads.
 internal spec fn Zipper.is_like(self, other: Zipper<T>) -> Bool {
   identical(@focus, other.focus)
-    and @stale == other.stale
+    and @waiting_count == other.waiting_count
     and @levels.size == other.levels.size
     and every depth in 0..@levels.size { @levels[depth].is_like(other.levels[depth]) }
 }
@@ -15,7 +15,7 @@ spec fn Level.is_like(self, other: Level<T>) -> Bool {
     and identical(@right, other.right)
 }
 
-// The marks make no difference to the tree, or to what's ahead.
+// `is_inherited` makes no difference to the tree, or to what's ahead.
 internal proof fn like_cursors_agree<T: Owned + Copy, E>(
   a: Zipper<T>,
   b: Zipper<T>,
@@ -25,7 +25,12 @@ internal proof fn like_cursors_agree<T: Owned + Copy, E>(
 
   claim identical(a.whole(rebuild), b.whole(rebuild)) and identical(a.ahead(), b.ahead())
 
-  like_levels_agree(a.levels[..a.stale], b.levels[..b.stale], a.stored_node(a.stale), rebuild)
+  like_levels_agree(
+    a.levels[..a.waiting_count],
+    b.levels[..b.waiting_count],
+    a.stored_node(a.waiting_count),
+    rebuild,
+  )
   like_levels_agree(a.levels, b.levels, a.focus, rebuild)
 }
 

@@ -1,21 +1,22 @@
 // What it means for a cursor to be in step with `children_of`, and the moves that keep it so.
 part of zipper
 
-// Whether each ancestor that isn't stale has the children that its level says it has, and each one
-// that's marked as inherited is. That's true of every cursor that has always been given this
-// `children_of`.
+// Whether all that the levels say about the ancestors' children is true. That holds for every
+// cursor that has always been given this `children_of`.
 pub spec fn Zipper.is_in_step(self, children_of: ChildrenOf<T>) -> Bool {
-  are_in_step(@levels, @stale, @focus, children_of) and are_marked_truly(@levels, children_of)
+  match_their_parents(@levels, @waiting_count, @focus, children_of)
+    and are_truly_inherited(@levels, children_of)
 }
 
-spec fn are_in_step<T: Owned + Copy>(
+// Whether each level has just the children that its parent has, unless that parent is waiting.
+spec fn match_their_parents<T: Owned + Copy>(
   levels: [Level<T>],
-  stale: Int,
+  waiting_count: Int,
   focus: T,
   children_of: ChildrenOf<T>,
 ) -> Bool {
   every depth in 0..levels.size {
-    if depth >= stale {
+    if depth >= waiting_count {
       identical(
         children_of(levels[depth].parent),
         levels[depth].children(stored(levels, depth + 1, focus)),
@@ -24,7 +25,11 @@ spec fn are_in_step<T: Owned + Copy>(
   }
 }
 
-spec fn are_marked_truly<T: Owned + Copy>(levels: [Level<T>], children_of: ChildrenOf<T>) -> Bool {
+// Whether each level that says that its parent is inherited is right.
+spec fn are_truly_inherited<T: Owned + Copy>(
+  levels: [Level<T>],
+  children_of: ChildrenOf<T>,
+) -> Bool {
   every depth in 0..levels.size {
     if levels[depth].is_inherited {
       depth > 0 and levels[depth - 1].leads_to(levels[depth].parent, children_of)
@@ -42,7 +47,7 @@ spec fn Level.leads_to(self, child: T, children_of: ChildrenOf<T>) -> Bool {
 spec fn Zipper.is_beside(self, other: Zipper<T>) -> Bool {
   level = @levels.last() else return identical(self, other)
   other_level = other.levels.last() else return false
-  @stale == other.stale
+  @waiting_count == other.waiting_count
     and identical(@levels[..@levels.size - 1], other.levels[..other.levels.size - 1])
     and identical(level.parent, other_level.parent)
     and level.is_inherited == other_level.is_inherited
@@ -76,7 +81,7 @@ proof fn entering_changes_nothing<T: Owned + Copy, E>(
 ) {
   require branch.holds_unedited(before.focus), branch.is_in_step(children_of)
   require identical(after.levels, before.levels_into(branch))
-  require identical(after.focus, branch.focus), after.stale == before.stale
+  require identical(after.focus, branch.focus), after.waiting_count == before.waiting_count
 
   claim identical(after.whole(rebuild), before.whole(rebuild))
   claim if before.is_in_step(children_of) { after.is_in_step(children_of) }

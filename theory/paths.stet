@@ -19,15 +19,18 @@ internal spec fn Zipper.child_count_at(self, path: [Int], children_of: ChildrenO
 // The levels lead through the tree to the focus, and rebuilding them changes just that place.
 proof fn levels_match_tree<T: Owned + Copy, E>(
   levels: [Level<T>],
-  stale: Int,
+  waiting_count: Int,
   focus: T,
   root: T,
   children_of: ChildrenOf<T>,
   rebuild: Rebuild<T, E>,
 ) {
-  require 0 <= stale <= levels.size, is_lawful(children_of, rebuild)
-  require are_in_step(levels, stale, focus, children_of)
-  require identical(enclosed(levels[..stale], stored(levels, stale, focus), rebuild), some(root))
+  require 0 <= waiting_count <= levels.size, is_ordinary(children_of, rebuild)
+  require match_their_parents(levels, waiting_count, focus, children_of)
+  require identical(
+    enclosed(levels[..waiting_count], stored(levels, waiting_count, focus), rebuild),
+    some(root),
+  )
   decreases levels.size
 
   claim identical(node_at(root, path_of(levels), children_of), some(focus))
@@ -54,8 +57,8 @@ proof fn levels_match_tree<T: Owned + Copy, E>(
       identical(last.children(focus).with_item_at(last.left.size, subtree), last.children(subtree))
     }
 
-    if stale < levels.size {
-      levels_match_tree(above, stale, last.parent, root, children_of, rebuild)
+    if waiting_count < levels.size {
+      levels_match_tree(above, waiting_count, last.parent, root, children_of, rebuild)
     } else {
       if rebuilt(last.parent, last.children(focus), rebuild) is some(parent) {
         levels_match_tree(above, above.size, parent, root, children_of, rebuild)
@@ -72,7 +75,7 @@ internal proof fn cursor_matches_tree<T: Owned + Copy, E>(
 ) {
   spec path = cursor.path()
 
-  require is_lawful(children_of, rebuild), cursor.is_in_step(children_of)
+  require is_ordinary(children_of, rebuild), cursor.is_in_step(children_of)
   require identical(cursor.whole(rebuild), some(root))
 
   claim identical(node_at(root, path, children_of), some(cursor.focus))
@@ -80,7 +83,7 @@ internal proof fn cursor_matches_tree<T: Owned + Copy, E>(
   claim cursor.has_next_sibling()
     == (path.size > 0 and node_at(root, sibling_path(path, 1), children_of) is not none)
 
-  levels_match_tree(cursor.levels, cursor.stale, cursor.focus, root, children_of, rebuild)
+  levels_match_tree(cursor.levels, cursor.waiting_count, cursor.focus, root, children_of, rebuild)
 }
 
 // Rebuilding the levels around a new focus, or a new parent, changes just that place in the tree.
@@ -92,7 +95,7 @@ internal proof fn edits_reach_tree<T: Owned + Copy, E>(
 ) {
   spec path = cursor.path()
 
-  require is_lawful(children_of, rebuild), cursor.is_in_step(children_of)
+  require is_ordinary(children_of, rebuild), cursor.is_in_step(children_of)
   require identical(cursor.whole(rebuild), some(root))
 
   claim identical(node_at(root, path, children_of), some(cursor.focus))
@@ -117,12 +120,12 @@ internal proof fn edits_reach_tree<T: Owned + Copy, E>(
       }
   }
 
-  levels_match_tree(cursor.levels, cursor.stale, cursor.focus, root, children_of, rebuild)
+  levels_match_tree(cursor.levels, cursor.waiting_count, cursor.focus, root, children_of, rebuild)
   if cursor.levels.last() is some(last) {
     above = cursor.levels[..path.size - 1]
     prove parent_path(path) == path_of(above)
-    if cursor.stale < path.size {
-      levels_match_tree(above, cursor.stale, last.parent, root, children_of, rebuild)
+    if cursor.waiting_count < path.size {
+      levels_match_tree(above, cursor.waiting_count, last.parent, root, children_of, rebuild)
     } else {
       if rebuilt(last.parent, last.children(cursor.focus), rebuild) is some(parent) {
         levels_match_tree(above, above.size, parent, root, children_of, rebuild)
@@ -134,16 +137,21 @@ internal proof fn edits_reach_tree<T: Owned + Copy, E>(
 // An ancestor in the tree has its level's siblings, around the next node on the way to the focus.
 proof fn ancestor_has_its_siblings<T: Owned + Copy, E>(
   levels: [Level<T>],
-  stale: Int,
+  waiting_count: Int,
   focus: T,
   root: T,
   depth: Int,
   children_of: ChildrenOf<T>,
   rebuild: Rebuild<T, E>,
 ) {
-  require 0 <= stale <= levels.size, 0 <= depth < levels.size, is_lawful(children_of, rebuild)
-  require are_in_step(levels, stale, focus, children_of)
-  require identical(enclosed(levels[..stale], stored(levels, stale, focus), rebuild), some(root))
+  require 0 <= waiting_count <= levels.size,
+    0 <= depth < levels.size,
+    is_ordinary(children_of, rebuild)
+  require match_their_parents(levels, waiting_count, focus, children_of)
+  require identical(
+    enclosed(levels[..waiting_count], stored(levels, waiting_count, focus), rebuild),
+    some(root),
+  )
   decreases levels.size
 
   claim node_at(root, path_of(levels)[..depth], children_of) is some(ancestor)
@@ -153,9 +161,9 @@ proof fn ancestor_has_its_siblings<T: Owned + Copy, E>(
   last = levels[levels.size - 1]
   above = levels[..levels.size - 1]
   if depth == above.size {
-    levels_match_tree(levels, stale, focus, root, children_of, rebuild)
-  } else if stale < levels.size {
-    ancestor_has_its_siblings(above, stale, last.parent, root, depth, children_of, rebuild)
+    levels_match_tree(levels, waiting_count, focus, root, children_of, rebuild)
+  } else if waiting_count < levels.size {
+    ancestor_has_its_siblings(above, waiting_count, last.parent, root, depth, children_of, rebuild)
   } else if rebuilt(last.parent, last.children(focus), rebuild) is some(parent) {
     ancestor_has_its_siblings(above, above.size, parent, root, depth, children_of, rebuild)
   }
@@ -169,18 +177,18 @@ internal proof fn paths_match_tree<T: Owned + Copy, E>(
   children_of: ChildrenOf<T>,
   rebuild: Rebuild<T, E>,
 ) {
-  require is_lawful(children_of, rebuild), cursor.is_in_step(children_of)
+  require is_ordinary(children_of, rebuild), cursor.is_in_step(children_of)
   require identical(cursor.whole(rebuild), some(root))
 
   claim cursor.child_count_at(path, children_of) == child_count(root, path, children_of)
 
   fork = fork_depth(path, cursor.path())
   if fork == cursor.levels.size {
-    levels_match_tree(cursor.levels, cursor.stale, cursor.focus, root, children_of, rebuild)
+    levels_match_tree(cursor.levels, cursor.waiting_count, cursor.focus, root, children_of, rebuild)
     path_in_two(root, path, fork, children_of)
   } else {
     ancestor_has_its_siblings(
-      cursor.levels, cursor.stale, cursor.focus, root, fork, children_of, rebuild,
+      cursor.levels, cursor.waiting_count, cursor.focus, root, fork, children_of, rebuild,
     )
     if fork < path.size { path_in_two(root, path, fork + 1, children_of) }
   }

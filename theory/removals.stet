@@ -56,7 +56,7 @@ spec fn Zipper.forks_from<T: Owned + Copy, E>(
       identical(children, @levels[last].siblings())
     } else {
       identical(children, @levels[fork].children(@levels[fork + 1].parent))
-        and are_in_step(@levels[fork + 1..last], 0, @levels[last].parent, children_of)
+        and match_their_parents(@levels[fork + 1..last], 0, @levels[last].parent, children_of)
         and identical(children_of(@levels[last].parent), @levels[last].siblings())
     }
 }
@@ -75,7 +75,7 @@ proof fn twins_enclose_alike<T: Owned + Copy, E>(
     identical(enclosed(levels, subtree, lenient), some(root))
   }
 
-  claim if are_in_step(levels, 0, subtree, children_of) {
+  claim if match_their_parents(levels, 0, subtree, children_of) {
     identical(enclosed(levels, subtree, lenient), some(stored(levels, 0, subtree)))
   }
 

@@ -3,19 +3,19 @@ part of zipper
 
 // What `tree` returns, or none if it fails.
 pub spec fn Zipper.whole<T: Owned + Copy, E>(self, rebuild: Rebuild<T, E>) -> T? {
-  enclosed(@levels[..@stale], @stored_node(@stale), rebuild)
+  enclosed(@levels[..@waiting_count], @stored_node(@waiting_count), rebuild)
 }
 
 // Whether the cursor still holds this tree at its root, with no edits to add to it.
 pub spec fn Zipper.holds_unedited(self, root: T) -> Bool {
-  @stale == 0 and identical(@stored_node(0), root)
+  @waiting_count == 0 and identical(@stored_node(0), root)
 }
 
 // The ancestors of the focus as the cursor last saw them, starting with the root.
 internal spec fn Zipper.ancestors(self) -> [T] { @levels.map(level => level.parent) }
 
 // The ancestors that are waiting to be rebuilt, since there's an edit below them.
-internal spec fn Zipper.waiting(self) -> [T] { @ancestors()[..@stale] }
+internal spec fn Zipper.waiting(self) -> [T] { @ancestors()[..@waiting_count] }
 
 spec fn enclosed<T: Owned + Copy, E>(levels: [Level<T>], subtree: T, rebuild: Rebuild<T, E>) -> T? {
   last = levels.last() else return subtree
