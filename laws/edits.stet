@@ -55,19 +55,21 @@ pub fn make_edit<T: Owned + Copy, E>(
   claim if (old cursor).is_in_step(children_of) { cursor.is_in_step(children_of) }
 
   // An edit does to the whole tree what plain recursion would, and only fails if that would.
-  claim if is_ordinary(children_of, rebuild)
-      and (old cursor).is_in_step(children_of)
-      and (old cursor).whole(rebuild) is some(before) {
+  claim if (old cursor).ordinary_tree(children_of, rebuild) is some(before) {
     identical(
       if succeeds { cursor.whole(rebuild) } else { none },
       edited(before, old cursor.path(), change, subtree, children_of, rebuild),
     )
   }
 
-  proof if is_ordinary(children_of, rebuild)
-      and cursor.is_in_step(children_of)
-      and cursor.whole(rebuild) is some(before) {
+  proof if cursor.ordinary_tree(children_of, rebuild) is some(before) {
     zipper.edits_reach_tree(cursor, before, children_of, rebuild)
+
+    // The two removals claim what they leave in these terms, so the prover needn't open them.
+    prove identical(
+      cursor.without_focus(rebuild),
+      edited(before, cursor.path(), :remove, subtree, children_of, rebuild),
+    )
   }
 
   match change {

@@ -1,8 +1,7 @@
 // What rearrangements do to the cursor and to the whole tree.
 import ../zipper { ChildrenOf, Rebuild, Zipper }
 import ./plain {
-  child_count, fork_depth, is_ordinary, is_lenient_twin, is_under, parent_path, path_after_removal,
-  sibling_path,
+  child_count, fork_depth, is_lenient_twin, is_under, parent_path, path_after_removal, sibling_path,
 }
 
 pub type Rearrangement = move_to(List<Int>, Int) | move_earlier | move_later | indent | outdent
@@ -82,9 +81,7 @@ pub fn reach_destination<T: Owned + Copy, E>(
 ) -> Bool fails E {
   spec from = old cursor.path()
 
-  claim if is_ordinary(children_of, rebuild)
-      and (old cursor).is_in_step(children_of)
-      and (old cursor).whole(rebuild) is some(root) {
+  claim if (old cursor).ordinary_tree(children_of, rebuild) is some(root) {
     if destination(root, from, how, children_of) is some(to)
         and is_possible(root, from, to, children_of) {
       fails or (result and cursor.path() == path_after_removal(to, from))
@@ -93,9 +90,7 @@ pub fn reach_destination<T: Owned + Copy, E>(
     }
   }
 
-  proof if is_ordinary(children_of, rebuild)
-      and cursor.is_in_step(children_of)
-      and cursor.whole(rebuild) is some(root) {
+  proof if cursor.ordinary_tree(children_of, rebuild) is some(root) {
     zipper.paths_match_tree(cursor, root, new_parent(from, how), children_of, rebuild)
   }
 

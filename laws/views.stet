@@ -1,6 +1,6 @@
 // How a cursor's focus and path, and the terms that its claims use, relate to its whole tree.
 import ../zipper { ChildrenOf, Rebuild, Zipper }
-import ./plain { is_ordinary, node_at, sibling_path, subtrees_after }
+import ./plain { node_at, sibling_path, subtrees_after }
 
 // A new cursor holds the tree that it was given.
 pub fn start<T: Owned + Copy, E>(
@@ -21,7 +21,7 @@ pub fn look<T: Owned + Copy, E>(
 ) -> T fails E {
   spec path = cursor.path()
 
-  claim if succeeds and is_ordinary(children_of, rebuild) and cursor.is_in_step(children_of) {
+  claim if succeeds and cursor.ordinary_tree(children_of, rebuild) is not none {
     identical(node_at(result, path, children_of), some(cursor.focus))
       and identical(subtrees_after(result, path, children_of), cursor.ahead())
       and cursor.has_next_sibling()
@@ -29,7 +29,7 @@ pub fn look<T: Owned + Copy, E>(
   }
 
   root = cursor.tree(rebuild)
-  proof if is_ordinary(children_of, rebuild) and cursor.is_in_step(children_of) {
+  proof if cursor.ordinary_tree(children_of, rebuild) is not none {
     zipper.cursor_matches_tree(cursor, root, children_of, rebuild)
   }
 
@@ -43,15 +43,11 @@ pub fn jump<T: Owned + Copy, E>(
   children_of: ChildrenOf<T>,
   rebuild: Rebuild<T, E>,
 ) -> Bool fails E {
-  claim if is_ordinary(children_of, rebuild)
-      and (old cursor).is_in_step(children_of)
-      and (old cursor).whole(rebuild) is some(root) {
+  claim if (old cursor).ordinary_tree(children_of, rebuild) is some(root) {
     succeeds and result == (node_at(root, path, children_of) is not none)
   }
 
-  proof if is_ordinary(children_of, rebuild)
-      and cursor.is_in_step(children_of)
-      and cursor.whole(rebuild) is some(root) {
+  proof if cursor.ordinary_tree(children_of, rebuild) is some(root) {
     zipper.paths_match_tree(cursor, root, path, children_of, rebuild)
   }
 

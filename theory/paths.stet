@@ -2,6 +2,39 @@
 // cursor.
 part of zipper
 
+// The cursor's whole tree, if the laws about paths apply to it. They need three things: `rebuild`
+// is ordinary, the cursor is in step, and `rebuild` accepts the whole tree.
+internal spec fn Zipper.ordinary_tree<T: Owned + Copy, E>(
+  self,
+  children_of: ChildrenOf<T>,
+  rebuild: Rebuild<T, E>,
+) -> T? {
+  if is_ordinary(children_of, rebuild) and @is_in_step(children_of) {
+    @whole(rebuild)
+  } else {
+    none
+  }
+}
+
+// Whether the levels around a focus stand for this tree. It's `ordinary_tree` for the lemmas that
+// take a cursor apart, one level at a time.
+spec fn stand_for<T: Owned + Copy, E>(
+  levels: [Level<T>],
+  waiting_count: Int,
+  focus: T,
+  root: T,
+  children_of: ChildrenOf<T>,
+  rebuild: Rebuild<T, E>,
+) -> Bool {
+  0 <= waiting_count <= levels.size
+    and is_ordinary(children_of, rebuild)
+    and match_their_parents(levels, waiting_count, focus, children_of)
+    and identical(
+      enclosed(levels[..waiting_count], stored(levels, waiting_count, focus), rebuild),
+      some(root),
+    )
+}
+
 spec fn path_of<T: Owned + Copy>(levels: [Level<T>]) -> [Int] {
   levels.map(level => level.left.size)
 }
@@ -25,12 +58,7 @@ proof fn levels_match_tree<T: Owned + Copy, E>(
   children_of: ChildrenOf<T>,
   rebuild: Rebuild<T, E>,
 ) {
-  require 0 <= waiting_count <= levels.size, is_ordinary(children_of, rebuild)
-  require match_their_parents(levels, waiting_count, focus, children_of)
-  require identical(
-    enclosed(levels[..waiting_count], stored(levels, waiting_count, focus), rebuild),
-    some(root),
-  )
+  require stand_for(levels, waiting_count, focus, root, children_of, rebuild)
   decreases levels.size
 
   claim identical(node_at(root, path_of(levels), children_of), some(focus))
@@ -75,8 +103,7 @@ internal proof fn cursor_matches_tree<T: Owned + Copy, E>(
 ) {
   spec path = cursor.path()
 
-  require is_ordinary(children_of, rebuild), cursor.is_in_step(children_of)
-  require identical(cursor.whole(rebuild), some(root))
+  require identical(cursor.ordinary_tree(children_of, rebuild), some(root))
 
   claim identical(node_at(root, path, children_of), some(cursor.focus))
   claim identical(subtrees_after(root, path, children_of), cursor.ahead())
@@ -95,8 +122,7 @@ internal proof fn edits_reach_tree<T: Owned + Copy, E>(
 ) {
   spec path = cursor.path()
 
-  require is_ordinary(children_of, rebuild), cursor.is_in_step(children_of)
-  require identical(cursor.whole(rebuild), some(root))
+  require identical(cursor.ordinary_tree(children_of, rebuild), some(root))
 
   claim identical(node_at(root, path, children_of), some(cursor.focus))
   claim every subtree: T {
@@ -144,14 +170,8 @@ proof fn ancestor_has_its_siblings<T: Owned + Copy, E>(
   children_of: ChildrenOf<T>,
   rebuild: Rebuild<T, E>,
 ) {
-  require 0 <= waiting_count <= levels.size,
-    0 <= depth < levels.size,
-    is_ordinary(children_of, rebuild)
-  require match_their_parents(levels, waiting_count, focus, children_of)
-  require identical(
-    enclosed(levels[..waiting_count], stored(levels, waiting_count, focus), rebuild),
-    some(root),
-  )
+  require stand_for(levels, waiting_count, focus, root, children_of, rebuild)
+  require 0 <= depth < levels.size
   decreases levels.size
 
   claim node_at(root, path_of(levels)[..depth], children_of) is some(ancestor)
@@ -177,8 +197,7 @@ internal proof fn paths_match_tree<T: Owned + Copy, E>(
   children_of: ChildrenOf<T>,
   rebuild: Rebuild<T, E>,
 ) {
-  require is_ordinary(children_of, rebuild), cursor.is_in_step(children_of)
-  require identical(cursor.whole(rebuild), some(root))
+  require identical(cursor.ordinary_tree(children_of, rebuild), some(root))
 
   claim cursor.child_count_at(path, children_of) == child_count(root, path, children_of)
 
