@@ -1,9 +1,7 @@
 // What `==` says of two cursors, and how much work it does.
 import zipper { Zipper }
 import ./model { Step, all_steps, apply, short_moves }
-import ./trees { FrozenTree, TestTree, Tree, cursor_at, rebuild, tree }
-
-const sample = "r(a(x y) b c(z))"
+import ./trees { FrozenTree, TestTree, Tree, cursor_at, rebuild, sample, tree }
 
 test "cursors on the same node are equal, whichever way they went" {
   var roundabout = cursor_at(sample, [2, 0])

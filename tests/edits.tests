@@ -1,5 +1,7 @@
 import zipper { AtRoot, Removal, Zipper }
-import ./trees { Locked, Tree, children_of, cursor_at, rebuild, rebuild_unlocked, tree }
+import ./trees {
+  Locked, Tree, children_of, cursor_at, rebuild, rebuild_noting, rebuild_unlocked, tree,
+}
 
 test "a replacement shows in every ancestor" {
   var cursor = cursor_at("a(b(c d e f) g)", [0, 1])
@@ -45,10 +47,7 @@ test "only the ancestors of edits are rebuilt, and each of them once" {
   }
 
   expect cursor.down(children_of)
-  cursor.to_root((node, take children) => {
-    rebuilt.push(node.label)
-    rebuild(node, children)
-  })
+  cursor.to_root((node, take children) => { rebuild_noting(edit rebuilt, node, children) })
 
   expect rebuilt == ["b", "a"]
 }

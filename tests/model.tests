@@ -1,6 +1,8 @@
 // Compares the cursor with a model that is just a whole tree and a path, and edits by recursion.
 import zipper { AtRoot, Landing, Zipper }
-import ./trees { FrozenTree, Locked, TestTree, Tree, tree }
+import ./trees {
+  FrozenTree, Locked, TestTree, Tree, rebuild, rebuild_collapsing, rebuild_sorting, tree,
+}
 
 pub type Index = Int where -1 <= it <= 3
 
@@ -359,13 +361,13 @@ fn compare_both(root: Tree, start: [Int], steps: [Step]) {
   compare<FrozenTree>(root, start, steps)
 }
 
-const sample = "a(b(c(d(e)) f(g h i)) j k(l(m n)))"
+const deep_sample = "a(b(c(d(e)) f(g h i)) j k(l(m n)))"
 
 test "any steps from any node agree with the model" (root: Tree, pick: u8, steps: List<Step>) {
   set_time_limit(480s)
 
   // Generated trees are often tiny, so each run also tries one that has depth.
-  for start in [root, tree(sample)] {
+  for start in [root, tree(deep_sample)] {
     paths = paths_in(start)
     compare_both(start, paths[Int(pick) % paths.size], steps)
   }
@@ -408,12 +410,11 @@ type Quirk = sorts | collapses | needs_two
 
 fn rebuild_with(quirk: Quirk, node: Tree, take children: List<Tree>) -> Tree {
   match quirk {
-    :sorts => children.sort_by(child => child.label[..])
-    :collapses => if children is [only] { return only }
-    :needs_two => if children.size != 2 { fail Locked { label: node.label } }
+    :sorts => rebuild_sorting(node, children)
+    :collapses => rebuild_collapsing(node, children)
+    :needs_two if children.size == 2 => rebuild(node, children)
+    :needs_two => fail Locked { label: node.label }
   }
-
-  Tree { label: node.label, children }
 }
 
 // Rebuilds the nodes at these paths in turn. Returns none if one is refused.
@@ -467,7 +468,7 @@ test "any steps agree with the model if rebuild reshapes or refuses" (
   pick: u8,
   steps: List<Step>,
 ) {
-  for root in [tree(sample), tree(binary_sample)] {
+  for root in [tree(deep_sample), tree(binary_sample)] {
     paths = paths_in(root)
     compare_with_quirk(quirk, root, paths[Int(pick) % paths.size], steps)
   }
@@ -528,7 +529,7 @@ test "a search from any node to any later one agrees with the model" {
 
 test "a search gives the cursor or the failure that a walk to its match would" {
   quirk = each(Quirk.all)
-  root = tree(each(sample, binary_sample))
+  root = tree(each(deep_sample, binary_sample))
   for start in paths_in(root) {
     for prelude in preludes {
       var paused = Zipper.new(root)

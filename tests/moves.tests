@@ -1,5 +1,5 @@
 import zipper { Zipper }
-import ./trees { children_of, cursor_at, rebuild, refuse, tree }
+import ./trees { children_of, cursor_at, rebuild, rebuild_noting, refuse, sample, tree }
 
 test "a cursor moves down, sideways and back up" {
   var cursor = Zipper.new(tree("a(b(c d) e)"))
@@ -41,10 +41,10 @@ test "there's no child at an index that's out of range" {
 }
 
 test "a cursor goes to a path from anywhere" {
-  var cursor = cursor_at("r(a(x y) b c(z))", [0, 0])
+  var cursor = cursor_at(sample, [0, 0])
   expect cursor.go_to([0, 0], children_of, rebuild) and cursor.focus == tree("x")
   expect cursor.go_to([2, 0], children_of, rebuild) and cursor.focus == tree("z")
-  expect cursor.go_to([], children_of, rebuild) and cursor.focus == tree("r(a(x y) b c(z))")
+  expect cursor.go_to([], children_of, rebuild) and cursor.focus == tree(sample)
   expect cursor.go_to([0, 1], children_of, rebuild) and cursor.focus == tree("y")
   expect cursor.path() == [0, 1]
 }
@@ -59,7 +59,7 @@ const paths_to_nowhere: List<List<Int>> = [
 ]
 
 test "a path that leads nowhere changes nothing, and rebuilds nothing" {
-  var cursor = cursor_at("r(a(x y) b c(z))", [0, 0])
+  var cursor = cursor_at(sample, [0, 0])
   if each(false, true) { cursor.replace(tree("w")) }
   before = copy cursor
   for path in paths_to_nowhere {
@@ -73,8 +73,7 @@ test "a jump sees earlier edits, and only rebuilds the ancestors that it climbs 
   expect cursor.down(children_of)
   cursor.replace(tree("z"))
   expect cursor.go_to([0, 1, 0], children_of, (node, take children) => {
-    rebuilt.push(node.label)
-    rebuild(node, children)
+    rebuild_noting(edit rebuilt, node, children)
   })
 
   expect cursor.focus == tree("y") and rebuilt == ["b"]

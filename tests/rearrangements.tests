@@ -1,7 +1,8 @@
 import zipper { Zipper }
-import ./trees { Locked, Tree, children_of, cursor_at, preorder, rebuild, refuse, tree }
-
-const sample = "r(a(x y) b c(z))"
+import ./trees {
+  Locked, Tree, children_of, cursor_at, preorder, rebuild, rebuild_collapsing, rebuild_sorting,
+  refuse, sample, tree,
+}
 
 // Checks the whole tree, and that the cursor is on this subtree at this path.
 fn expect_at(cursor: Zipper<Tree>, whole: Str, focus: Str, path: [Int]) {
@@ -167,43 +168,36 @@ test "only the old and new ancestors are rebuilt, and never halfway through the 
   expect_at(cursor, "r(a(y) b c(x z))", "x", [2, 0])
 }
 
-fn collapse(node: Tree, take children: List<Tree>) -> Tree {
-  if children is [only] { only } else { rebuild(node, children) }
-}
-
 test "the destination is the node that the path named, even if the old parent collapses" {
   var cursor = cursor_at("r(p(a b) q(c d))", [0, 0])
-  expect cursor.move_to([1], 2, children_of, collapse) and cursor.focus == tree("a")
-  expect cursor.tree(collapse) == tree("r(b q(c d a))")
+  expect cursor.move_to([1], 2, children_of, rebuild_collapsing) and cursor.focus == tree("a")
+  expect cursor.tree(rebuild_collapsing) == tree("r(b q(c d a))")
 
   cursor = cursor_at("r(p(a b(c)) q)", [0, 0])
-  expect cursor.move_to([0, 1], 1, children_of, collapse) and cursor.focus == tree("a")
-  expect cursor.tree(collapse) == tree("r(b(c a) q)")
-}
-
-fn sort(node: Tree, take children: List<Tree>) -> Tree {
-  rebuild(node, children.sorted_by(child => child.label[..]))
+  expect cursor.move_to([0, 1], 1, children_of, rebuild_collapsing) and cursor.focus == tree("a")
+  expect cursor.tree(rebuild_collapsing) == tree("r(b(c a) q)")
 }
 
 test "the focus is the moved subtree, even if its new ancestors sort their children" {
   var cursor = cursor_at("r(q(a b) p(c d))", [0, 0])
-  expect cursor.move_to([1], 2, children_of, sort) and cursor.focus == tree("a")
-  expect cursor.tree(sort) == tree("r(p(a c d) q(b))")
+  expect cursor.move_to([1], 2, children_of, rebuild_sorting) and cursor.focus == tree("a")
+  expect cursor.tree(rebuild_sorting) == tree("r(p(a c d) q(b))")
 
   // Paths count in the unsorted order until the cursor climbs out.
   expect cursor.path() == [1, 2]
-  expect cursor.go_to([], children_of, sort) and cursor.go_to([0, 0], children_of, sort)
+  expect cursor.go_to([], children_of, rebuild_sorting)
+    and cursor.go_to([0, 0], children_of, rebuild_sorting)
   expect cursor.focus == tree("a")
 }
 
 test "a path counts in the tree as the cursor sees it, until it climbs to a sorted ancestor" {
   var cursor = cursor_at(sample, [2, 0])
-  expect cursor.move_to([0], 0, children_of, sort) and cursor.path() == [0, 0]
-  expect cursor.tree(sort) == tree("r(a(x y z) b c)")
-  expect cursor.go_to([0, 0], children_of, sort) and cursor.focus == tree("z")
+  expect cursor.move_to([0], 0, children_of, rebuild_sorting) and cursor.path() == [0, 0]
+  expect cursor.tree(rebuild_sorting) == tree("r(a(x y z) b c)")
+  expect cursor.go_to([0, 0], children_of, rebuild_sorting) and cursor.focus == tree("z")
 
-  cursor.to_root(sort)
-  expect cursor.go_to([0, 2], children_of, sort) and cursor.focus == tree("z")
+  cursor.to_root(rebuild_sorting)
+  expect cursor.go_to([0, 2], children_of, rebuild_sorting) and cursor.focus == tree("z")
 }
 
 test "a rearrangement disturbs neither the original tree nor an earlier cursor" {

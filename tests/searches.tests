@@ -1,10 +1,8 @@
 import zipper { Zipper }
 import ./trees {
   Locked, Tree, children_of, cursor_at, preorder, rebuild, rebuild_noting, rebuild_unlocked, refuse,
-  tree,
+  sample, tree,
 }
-
-const sample = "r(a(x y) b c(z))"
 
 fn find(edit cursor: Zipper<Tree>, label: Str) -> Bool {
   cursor.find_next(node => node.label == label, children_of, rebuild)

@@ -1,4 +1,4 @@
-// The trees that the tests use, with a short way to write one.
+// The trees and the kinds of `rebuild` that the tests share, with a short way to write a tree.
 import scan
 import zipper { Zipper }
 
@@ -57,8 +57,26 @@ pub fn rebuild_unlocked(node: Tree, take children: List<Tree>) -> Tree {
 // Refuses every node, for a call that mustn't rebuild any.
 pub fn refuse(node: Tree, take _children: List<Tree>) -> Tree { fail Locked { label: node.label } }
 
+// Rebuilds a node, and adds its label to a list.
+pub fn rebuild_noting(edit labels: List<Text>, node: Tree, take children: List<Tree>) -> Tree {
+  labels.push(node.label)
+  rebuild(node, children)
+}
+
+// Puts an only child in its parent's place, as a formula might with a sum of one term.
+pub fn rebuild_collapsing(node: Tree, take children: List<Tree>) -> Tree {
+  if children is [only] { only } else { rebuild(node, children) }
+}
+
+pub fn rebuild_sorting(node: Tree, take children: List<Tree>) -> Tree {
+  children.sort_by(child => child.label[..])
+  rebuild(node, children)
+}
+
 // The subtrees in the order that plain recursion visits them.
 pub fn preorder(node: Tree) -> List<Tree> { [node] + node.children.flat_map(preorder) }
+
+pub const sample = "r(a(x y) b c(z))"
 
 // Reads a tree such as "a(b(c d) e)".
 pub fn tree(text: Str) -> Tree {
@@ -82,10 +100,4 @@ pub fn cursor_at(text: Str, path: [Int]) -> Zipper<Tree> {
   var cursor = Zipper.new(tree(text))
   for index in path { expect cursor.down(children_of, index) }
   cursor
-}
-
-// Rebuilds a node, and adds its label to a list.
-pub fn rebuild_noting(edit labels: List<Text>, node: Tree, take children: List<Tree>) -> Tree {
-  labels.push(node.label)
-  rebuild(node, children)
 }

@@ -1,6 +1,7 @@
 import zipper { AtRoot, Zipper }
 import ./trees {
-  Locked, Tree, children_of, cursor_at, preorder, rebuild, rebuild_noting, rebuild_unlocked, tree,
+  Locked, Tree, children_of, cursor_at, preorder, rebuild, rebuild_collapsing, rebuild_noting,
+  rebuild_unlocked, tree,
 }
 
 // Walks to the end, and returns the labels that it meets, starting with the focus's.
@@ -99,16 +100,11 @@ test "a walk's removal doesn't happen if the step after it fails" {
   expect cursor == start
 }
 
-// Puts an only child in its parent's place, as a formula might with a sum of one term.
-fn collapsing(node: Tree, take children: List<Tree>) -> Tree {
-  if children is [only] { only } else { rebuild(node, children) }
-}
-
 test "a walk keeps its place when a rebuild changes the shape of what's behind it" {
   var cursor = cursor_at("a(b(c(d) e) f g)", [0, 1])
-  expect cursor.remove_and_skip(collapsing) and cursor.focus == tree("f")
-  expect cursor.next(children_of, collapsing) and cursor.focus == tree("g")
-  expect cursor.tree(collapsing) == tree("a(c(d) f g)")
+  expect cursor.remove_and_skip(rebuild_collapsing) and cursor.focus == tree("f")
+  expect cursor.next(children_of, rebuild_collapsing) and cursor.focus == tree("g")
+  expect cursor.tree(rebuild_collapsing) == tree("a(c(d) f g)")
 }
 
 test "a search or a step after a removal passes over the node that it landed on" {
