@@ -199,21 +199,12 @@ CountedTree is Equal {
 }
 
 CountedTree is TestTree {
-  fn from_plain(node: Tree) -> CountedTree {
-    CountedTree {
-      label: node.label,
-      children: Frozen.of(node.children.map(child => CountedTree.from_plain(child))),
-    }
+  fn from_parts(label: Str, take children: List<CountedTree>) -> CountedTree {
+    CountedTree { label, children: Frozen.of(children) }
   }
 
-  fn plain(self) -> Tree {
-    Tree { label: @label, children: @children.map(child => child.plain()) }
-  }
-
+  fn label_text(self) -> Str { @label }
   fn child_list(self) -> List<CountedTree> { @children.value }
-  fn with_children(self, take children: List<CountedTree>) -> CountedTree {
-    CountedTree { label: @label, children: Frozen.of(children) }
-  }
 }
 
 const depth = 100

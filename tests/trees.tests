@@ -13,37 +13,40 @@ pub fn rebuild(node: Tree, take children: List<Tree>) -> Tree {
 // The kind of tree that README.md recommends, whose copies share their subtrees.
 pub data FrozenTree { label: Text, children: Frozen<List<FrozenTree>> }
 
-// Lets a test run on both kinds of tree, and compare its results as plain ones.
+// Lets a test run on any kind of tree, and compare its results as plain ones.
 pub trait TestTree: Owned + Copy + Equal {
-  from_plain(node: Tree) -> Self
-  plain(self) -> Tree
+  from_parts(label: Str, take children: List<Self>) -> Self
+  label_text(self) -> Str
   child_list(self) -> List<Self>
-  with_children(self, take children: List<Self>) -> Self
+
+  with_children(self, take children: List<Self>) -> Self {
+    Self.from_parts(@label_text(), children)
+  }
+
+  from_plain(node: Tree) -> Self {
+    Self.from_parts(node.label, node.children.map(child => Self.from_plain(child)))
+  }
+
+  plain(self) -> Tree {
+    Tree { label: @label_text(), children: @child_list().map(child => child.plain()) }
+  }
 }
 
 pub Tree is TestTree {
+  fn from_parts(label: Str, take children: List<Tree>) -> Tree { Tree { label, children } }
+  fn label_text(self) -> Str { @label }
+  fn child_list(self) -> List<Tree> { children_of(self) }
   fn from_plain(node: Tree) -> Tree { node }
   fn plain(self) -> Tree { self }
-  fn child_list(self) -> List<Tree> { children_of(self) }
-  fn with_children(self, take children: List<Tree>) -> Tree { rebuild(self, children) }
 }
 
 pub FrozenTree is TestTree {
-  fn from_plain(node: Tree) -> FrozenTree {
-    FrozenTree {
-      label: node.label,
-      children: Frozen.of(node.children.map(child => FrozenTree.from_plain(child))),
-    }
+  fn from_parts(label: Str, take children: List<FrozenTree>) -> FrozenTree {
+    FrozenTree { label, children: Frozen.of(children) }
   }
 
-  fn plain(self) -> Tree {
-    Tree { label: @label, children: @children.map(child => child.plain()) }
-  }
-
+  fn label_text(self) -> Str { @label }
   fn child_list(self) -> List<FrozenTree> { @children.value }
-  fn with_children(self, take children: List<FrozenTree>) -> FrozenTree {
-    FrozenTree { label: @label, children: Frozen.of(children) }
-  }
 }
 
 pub data Locked { label: Text }
