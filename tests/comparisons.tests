@@ -1,6 +1,6 @@
 // What `==` says of two cursors, and how much work it does.
 import zipper { Zipper }
-import ./model { Step, all_steps, apply, short_moves }
+import ./model { Step, all_steps, take_step }
 import ./trees { FrozenTree, TestTree, Tree, cursor_at, rebuild, sample, tree }
 
 test "cursors on the same node are equal, whichever way they went" {
@@ -90,8 +90,8 @@ fn view_of<T: TestTree>(cursor: Zipper<T>) -> View {
   }
 }
 
-// A replacement only changes the focus's label, so it's easy to miss from below.
-fn take_step<T: TestTree>(edit cursor: Zipper<T>, step: Step) {
+// Takes a step, but a replacement only changes the focus's label, so it's easy to miss from below.
+fn take_subtle_step<T: TestTree>(edit cursor: Zipper<T>, step: Step) {
   subtree = if step is :replace {
     Tree { ..cursor.focus.plain(), label: "q" }
   } else {
@@ -99,7 +99,7 @@ fn take_step<T: TestTree>(edit cursor: Zipper<T>, step: Step) {
   }
 
   root = cursor.tree(T.with_children).plain()
-  _ = apply(edit cursor, root, step, T.from_plain(subtree), T.with_children)
+  _ = take_step(edit cursor, root, step, T.from_plain(subtree), T.with_children)
 }
 
 // Its branches differ only at their tops, so many cursors in it are nearly equal.
@@ -117,14 +117,14 @@ fn expect_equal_just_when_alike<T: TestTree>(cursors: [Zipper<T>]) {
 fn compare_histories<T: TestTree>(root: Tree, histories: [List<Step>], calls: [Step]) {
   var cursors = histories.map(history => {
     var cursor = Zipper.new(T.from_plain(root))
-    for step in history { take_step(edit cursor, step) }
+    for step in history { take_subtle_step(edit cursor, step) }
     cursor
   })
 
   expect_equal_just_when_alike(cursors)
   for step in calls {
     before = copy cursors
-    for edit cursor in cursors { take_step(edit cursor, step) }
+    for edit cursor in cursors { take_subtle_step(edit cursor, step) }
     expect_equal_just_when_alike(cursors)
     for i in 0..cursors.size {
       for j in 0..i {
@@ -168,13 +168,13 @@ test "after any two steps and any way down, cursors are equal just when they're 
 
   how = each(Descent.all)
   var cursors = List<Zipper<FrozenTree>>()
-  for first in all_steps + short_moves {
-    for second in all_steps + short_moves {
+  for first in all_steps {
+    for second in all_steps {
       for start in 0..3 {
         var cursor = Zipper.new(FrozenTree.from_plain(tree(lookalikes)))
         expect cursor.down(FrozenTree.child_list, start)
-        take_step(edit cursor, first)
-        take_step(edit cursor, second)
+        take_subtle_step(edit cursor, first)
+        take_subtle_step(edit cursor, second)
         descend(edit cursor, how)
 
         // Now each has an edit below all of its ancestors, so only the nodes can tell them apart.
@@ -229,7 +229,7 @@ fn cursor_after(steps: FewSteps, how: Descent) -> Zipper<CountedTree> {
   var cursor = Zipper.new(CountedTree.from_plain(comb()))
   for at in 0..=steps.size {
     for _ in 0..depth / (steps.size + 1) { descend(edit cursor, how) }
-    if steps.get(at) is some(step) { take_step(edit cursor, step) }
+    if steps.get(at) is some(step) { take_subtle_step(edit cursor, step) }
   }
 
   cursor
@@ -252,5 +252,5 @@ test "comparing goes through the tree twice, and a little more for each edit" (
 
 test "no single step or way down makes comparing slow" {
   how = each(Descent.all)
-  for step in all_steps + short_moves { expect twins_are_equal([step], how) }
+  for step in all_steps { expect twins_are_equal([step], how) }
 }

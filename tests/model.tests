@@ -80,7 +80,7 @@ fn ancestors_of(path: [Int]) -> List<List<Int>> {
 
 // Takes a step, and also returns the paths of the nodes that it should rebuild: one that's given a
 // child, and then each ancestor of an edit that the cursor is no longer below.
-fn Model.take_step(edit self, step: Step, subtree: Tree) -> (Answer, List<List<Int>>) {
+fn Model.predict(edit self, step: Step, subtree: Tree) -> (Answer, List<List<Int>>) {
   start = copy @path
   answer = @apply(step, subtree)
   match step {
@@ -238,8 +238,8 @@ fn new_path(tracer: Tree, old_path: [Int]) -> List<Int> {
   path
 }
 
-// `root` is the model's tree before the step, which gives a Target its path.
-pub fn apply<T: TestTree>(
+// Makes the step's call on a cursor. `root` is the tree before it, which gives a Target its path.
+pub fn take_step<T: TestTree>(
   edit cursor: Zipper<T>,
   root: Tree,
   step: Step,
@@ -306,15 +306,15 @@ fn expect_same<T: TestTree>(cursor: Zipper<T>, model: Model) {
 
 // Takes a step with both. The cursor first tries it with a `rebuild` that fails on its first call,
 // then with one that fails on its second, and so on until the step goes through.
-fn take_step<T: TestTree>(edit cursor: Zipper<T>, edit model: Model, step: Step, subtree: Tree) {
+fn compare_step<T: TestTree>(edit cursor: Zipper<T>, edit model: Model, step: Step, subtree: Tree) {
   before = copy cursor
   root = copy model.root
-  (expected, due_paths) = model.take_step(step, subtree)
+  (expected, due_paths) = model.predict(step, subtree)
   due = (due_paths + model.tried(step, expected)).map(path => node_at(model.root, path))
   var allowed = 0
   loop {
     var rebuilt = List<Tree>()
-    answer = apply(edit cursor, root, step, T.from_plain(subtree), (node, take children) => {
+    answer = take_step(edit cursor, root, step, T.from_plain(subtree), (node, take children) => {
       built = node.with_children(children)
       rebuilt.push(built.plain())
       if rebuilt.size > allowed { fail Locked { label: "call {rebuilt.size}" } }
@@ -349,7 +349,7 @@ fn compare<T: TestTree>(root: Tree, start: [Int], steps: [Step]) {
   var history = List<(Zipper<T>, Model)>()
   for number, step in steps {
     history.push((cursor, model))
-    take_step(edit cursor, edit model, step, subtree_for(number))
+    compare_step(edit cursor, edit model, step, subtree_for(number))
   }
 
   for (earlier, earlier_model) in history { expect_same(earlier, earlier_model) }
@@ -373,7 +373,8 @@ test "any steps from any node agree with the model" (root: Tree, pick: u8, steps
   }
 }
 
-pub const all_steps: List<Step> = [
+// The short moves and the edits. They're few enough to try every three in a row.
+const basic_steps: List<Step> = [
   :down(0),
   :down(1),
   :up,
@@ -391,14 +392,26 @@ pub const all_steps: List<Step> = [
   :remove_and_skip,
 ]
 
-test "every three steps from every node of a small tree agree with the model" {
+const short_rearrangements: List<Step> = [
+  :rearrange(:move_earlier),
+  :rearrange(:move_later),
+  :rearrange(:indent),
+  :rearrange(:outdent),
+]
+
+// At least one step of every kind.
+pub const all_steps: List<Step> = basic_steps
+  + short_rearrangements
+  + [:go_to(Target { node: 5 }), :find_next(2), :rearrange(:move_to(Target { node: 5 }, 0))]
+
+test "every three basic steps from every node of a small tree agree with the model" {
   set_time_limit(120s)
 
   root = tree("a(b(c(d) e(f g)) h)")
   for start in paths_in(root) {
-    for first in all_steps {
-      for second in all_steps {
-        for third in all_steps { compare_both(root, start, [first, second, third]) }
+    for first in basic_steps {
+      for second in basic_steps {
+        for third in basic_steps { compare_both(root, start, [first, second, third]) }
       }
     }
   }
@@ -434,14 +447,14 @@ fn compare_with_quirk(quirk: Quirk, root: Tree, start: [Int], steps: [Step]) {
 
   for number, step in steps {
     subtree = subtree_for(number)
-    answer = some(apply(edit cursor, model.root, step, subtree, (node, take children) => {
+    answer = some(take_step(edit cursor, model.root, step, subtree, (node, take children) => {
       rebuild_with(quirk, node, children)
     })) catch _ {
       none
     }
 
     var after = copy model
-    (expected, due) = after.take_step(step, subtree)
+    (expected, due) = after.predict(step, subtree)
     if rebuilt_at(after.root, due, quirk) is some(changed)
         and rebuilt_at(changed, after.tried(step, expected), quirk) is not none {
       expect answer == expected
@@ -474,15 +487,15 @@ test "any steps agree with the model if rebuild reshapes or refuses" (
   }
 }
 
-test "every three steps agree with the model if rebuild reshapes or refuses" {
+test "every three basic steps agree with the model if rebuild reshapes or refuses" {
   set_time_limit(120s)
 
   quirk = each(Quirk.all)
   root = tree(binary_sample)
   for start in paths_in(root) {
-    for first in all_steps {
-      for second in all_steps {
-        for third in all_steps {
+    for first in basic_steps {
+      for second in basic_steps {
+        for third in basic_steps {
           compare_with_quirk(quirk, root, start, [first, second, third])
         }
       }
@@ -535,7 +548,7 @@ test "a search gives the cursor or the failure that a walk to its match would" {
       var paused = Zipper.new(root)
       for index in start { expect paused.down(Tree.child_list, index) }
       for number, step in prelude {
-        _ = apply(edit paused, root, step, subtree_for(number), Tree.with_children)
+        _ = take_step(edit paused, root, step, subtree_for(number), Tree.with_children)
       }
 
       var guide = copy paused
@@ -585,19 +598,12 @@ test "a move from any node to any gap agrees with the model" {
   }
 }
 
-pub const short_moves: List<Step> = [
-  :rearrange(:move_earlier),
-  :rearrange(:move_later),
-  :rearrange(:indent),
-  :rearrange(:outdent),
-]
-
 test "any step between two rearrangements agrees with the model" {
   set_time_limit(120s)
 
-  for first in short_moves {
-    for second in all_steps + short_moves {
-      for third in short_moves { compare_everywhere([first, second, third]) }
+  for first in short_rearrangements {
+    for second in all_steps {
+      for third in short_rearrangements { compare_everywhere([first, second, third]) }
     }
   }
 }
