@@ -1,6 +1,6 @@
 // What `==` says of two cursors, and how much work it does.
 import zipper { Zipper }
-import ./model { Step, all_steps, take_step }
+import ./model/steps { Step, all_steps, take_step }
 import ./trees { FrozenTree, TestTree, Tree, cursor_at, rebuild, sample, tree }
 
 test "cursors on the same node are equal, whichever way they went" {

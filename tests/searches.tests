@@ -1,7 +1,9 @@
 import zipper { Zipper }
+import ./model/quirks { Quirk, rebuild_with }
+import ./model/steps { preludes, subtree_for, take_step }
 import ./trees {
-  Locked, Tree, children_of, cursor_at, preorder, rebuild, rebuild_noting, rebuild_unlocked, refuse,
-  sample, tree,
+  Locked, TestTree, Tree, binary_sample, children_of, cursor_at, deep_sample, paths_in, preorder,
+  rebuild, rebuild_noting, rebuild_unlocked, refuse, sample, tree,
 }
 
 fn find(edit cursor: Zipper<Tree>, label: Str) -> Bool {
@@ -97,4 +99,49 @@ test "a search goes back into an edit that a jump left, and rebuilds nothing mor
   expect cursor.focus == tree("y") and rebuilt == ["c"]
   expect cursor.find_next(node => node.label == "w", children_of, refuse)
   expect cursor.path() == [2, 0] and cursor.tree(rebuild) == tree("r(a(x y) b c(w))")
+}
+
+test "a search gives the cursor or the failure that a walk to its match would" {
+  quirk = each(Quirk.all)
+  root = tree(each(deep_sample, binary_sample))
+  for start in paths_in(root) {
+    for prelude in preludes {
+      var paused = Zipper.new(root)
+      for index in start { expect paused.down(Tree.child_list, index) }
+      for number, step in prelude {
+        _ = take_step(edit paused, root, step, subtree_for(number), Tree.with_children)
+      }
+
+      var guide = copy paused
+      while guide.next(Tree.child_list, Tree.with_children) {
+        compare_with_walk(paused, guide.focus, (node, take children) => {
+          rebuild_with(quirk, node, children)
+        })
+      }
+    }
+  }
+}
+
+// Goes from `paused` to a later node, both by a search and step by step.
+fn compare_with_walk(
+  paused: Zipper<Tree>,
+  wanted: Tree,
+  remake: fn(Tree, take List<Tree>) -> Tree fails Locked,
+) {
+  var searcher = copy paused, walker = copy paused
+  while walker.focus != wanted {
+    has_moved = walker.next(Tree.child_list, remake) catch refusal {
+      _ = searcher.find_next(node => node == wanted, Tree.child_list, remake) catch failure {
+        expect failure == refusal and searcher == paused
+        return
+      }
+
+      panic("the search left a node that rebuild refuses")
+    }
+
+    expect has_moved
+  }
+
+  expect searcher.find_next(node => node == wanted, Tree.child_list, remake)
+  expect searcher == walker
 }

@@ -79,7 +79,21 @@ pub fn rebuild_sorting(node: Tree, take children: List<Tree>) -> Tree {
 // The subtrees in the order that plain recursion visits them.
 pub fn preorder(node: Tree) -> List<Tree> { [node] + node.children.flat_map(preorder) }
 
+// Every node's path, in the order of plain recursion.
+pub fn paths_in(node: Tree) -> List<List<Int>> {
+  var paths: List<List<Int>> = [[]]
+  for index, child in node.children {
+    for path in paths_in(child) { paths.push([index] + path) }
+  }
+
+  paths
+}
+
 pub const sample = "r(a(x y) b c(z))"
+pub const deep_sample = "a(b(c(d(e)) f(g h i)) j k(l(m n)))"
+
+// Each parent has two children, and they're out of order.
+pub const binary_sample = "a(h(g(j i) f) b(e c))"
 
 // Reads a tree such as "a(b(c d) e)".
 pub fn tree(text: Str) -> Tree {
