@@ -1,5 +1,6 @@
 // Compares cursors on the deepest node of a sum of 100,000 terms.
 import zipper { Zipper }
+import ./trials { ensure, timed }
 
 const term_count = 100_000
 
@@ -25,16 +26,12 @@ fn cursor_on_x<N: Owned + Copy>(term: fn(Int) -> N) -> Zipper<Formula<N>> {
 
   var cursor = Zipper.new(formula)
   is_found = cursor.find_next(part => part is :variable("x"), operands_of, with_operands)
-  if not is_found or cursor.depth() != term_count { panic("x isn't the deepest node") }
+  ensure(is_found and cursor.depth() == term_count, "x is the deepest node")
   cursor
 }
 
 fn compare<T: Owned + Copy + Equal>(name: Str, a: Zipper<T>, b: Zipper<T>, are_equal: Bool) {
-  started = Clock.monotonic()
-  if (a == b) != are_equal { panic("comparing {name} gave the wrong answer") }
-  elapsed = Clock.monotonic() - started
-  Console.print("comparing {name} took {elapsed}")
-  if elapsed >= 1s { panic("that should take well under a second") }
+  timed("comparing {name}", 1s, () => ensure((a == b) == are_equal, "`==` is right for {name}"))
 }
 
 fn compare_sums<N: Owned + Copy + Equal>(term: fn(Int) -> N) {

@@ -1,8 +1,10 @@
 // Walks, searches, edits and rearranges trees of a million nodes. Recursion would overflow
 // the stack on the deep one, and a step that visited every sibling or ancestor wouldn't finish.
 import zipper { Zipper }
+import ./trials { ensure, timed }
 
 const size = 1_000_000
+const time_limit = 10s  // This is for each trial but the walks, which have none.
 
 data Node { number: Int, children: Frozen<List<Node>> }
 
@@ -13,9 +15,9 @@ fn node(number: Int, take children: List<Node>) -> Node {
 fn children_of(parent: Node) -> List<Node> { parent.children.value }
 fn rebuild(parent: Node, take children: List<Node>) -> Node { node(parent.number, children) }
 
-// Each of these trees has the numbers in 0..size, in the order of a walk.
-fn wide() -> Node {
-  node(0, List.filled_by(size - 1, index => node(index + 1, [])))
+// Each of these trees numbers its nodes from 0, in the order of a walk.
+fn wide(leaf_count: Size = size - 1) -> Node {
+  node(0, List.filled_by(leaf_count, index => node(index + 1, [])))
 }
 
 fn deep() -> Node {
@@ -54,36 +56,17 @@ fn without_leaves(root: Node) -> Node {
   cursor.tree(rebuild)
 }
 
-fn check(shape: Str, root: Node, leaf_count: Int) {
-  started = Clock.monotonic()
-  if numbers_in(doubled(root)) != List.filled_by(size, index => index * 2) {
-    panic("an edit was lost")
-  }
-
-  if numbers_in(without_leaves(root)).size != size - leaf_count {
-    panic("the wrong nodes were removed")
-  }
-
-  if numbers_in(root) != List.filled_by(size, index => index) { panic("the original has changed") }
-  Console.print("{shape}: five walks took {Clock.monotonic() - started}")
+fn walk_five_times(shape: Str, root: Node, leaf_count: Int) {
+  timed("walking a {shape} tree five times", none, () => {
+    doubles = List.filled_by(size, index => index * 2)
+    ensure(numbers_in(doubled(root)) == doubles, "every edit is kept")
+    ensure(numbers_in(without_leaves(root)).size == size - leaf_count, "just the leaves are gone")
+    ensure(numbers_in(root) == List.filled_by(size, index => index), "the original is as it was")
+  })
 }
 
 fn count_leaves(root: Node) -> Int {
   if root.children.is_empty() { 1 } else { root.children.sum(count_leaves) }
-}
-
-fn ensure(holds: Bool, what: Str) {
-  if not holds { panic("it isn't true that {what}") }
-}
-
-// Runs a trial, and holds it to the ten seconds that rearranging or searching at this size may
-// take.
-fn timed(name: Str, trial: fn()) {
-  started = Clock.monotonic()
-  trial()
-  elapsed = Clock.monotonic() - started
-  Console.print("{name} took {elapsed}")
-  ensure(elapsed < 10s, "{name} takes under 10s")
 }
 
 fn lift_the_deepest_and_put_it_back() {
@@ -102,7 +85,7 @@ fn lift_the_deepest_and_put_it_back() {
 }
 
 fn move_the_first_leaf_to_the_end() {
-  var cursor = Zipper.new(node(0, List.filled_by(size, index => node(index + 1, []))))
+  var cursor = Zipper.new(wide(leaf_count: size))
   ensure(cursor.go_to([0], children_of, rebuild), "the first is found")
   ensure(cursor.move_to([], size, children_of, rebuild), "it moves")
   ensure(cursor.path() == [size - 1] and cursor.focus.number == 1, "it's the last")
@@ -124,7 +107,7 @@ fn shuffle_a_large_subtree() {
 
 // These wouldn't finish if a search copied the cursor, or paid for its whole path.
 fn replace_each_even_leaf() {
-  var cursor = Zipper.new(node(0, List.filled_by(size, index => node(index + 1, []))))
+  var cursor = Zipper.new(wide(leaf_count: size))
   for _ in 0..size / 2 {
     ensure(cursor.find_next(leaf => leaf.number % 2 == 0, children_of, rebuild), "one is found")
     cursor.replace(node(-1, []))
@@ -175,15 +158,15 @@ fn undo_a_replacement_of_each_leaf() {
 }
 
 fn main() {
-  check("wide", wide(), leaf_count: size - 1)
-  check("deep", deep(), leaf_count: 1)
+  walk_five_times("wide", wide(), leaf_count: size - 1)
+  walk_five_times("deep", deep(), leaf_count: 1)
   root = balanced(0, size)
-  check("balanced", root, count_leaves(root))
-  timed("rearranging a chain", lift_the_deepest_and_put_it_back)
-  timed("rearranging a row", move_the_first_leaf_to_the_end)
-  timed("moving a large subtree 40,000 times", shuffle_a_large_subtree)
-  timed("searching a row 500,000 times", replace_each_even_leaf)
-  timed("searching a chain 500,000 times", find_each_odd_link)
-  timed("searching three whole trees twice", search_from_end_to_end)
-  timed("undoing a million replacements", undo_a_replacement_of_each_leaf)
+  walk_five_times("balanced", root, count_leaves(root))
+  timed("rearranging a chain", time_limit, lift_the_deepest_and_put_it_back)
+  timed("rearranging a row", time_limit, move_the_first_leaf_to_the_end)
+  timed("moving a large subtree 40,000 times", time_limit, shuffle_a_large_subtree)
+  timed("searching a row 500,000 times", time_limit, replace_each_even_leaf)
+  timed("searching a chain 500,000 times", time_limit, find_each_odd_link)
+  timed("searching three whole trees twice", time_limit, search_from_end_to_end)
+  timed("undoing a million replacements", time_limit, undo_a_replacement_of_each_leaf)
 }
