@@ -1,9 +1,12 @@
 # zipper
-A cursor for navigating, editing, rearranging and walking any tree that you can take apart and rebuild. It remembers the way back to the root, and never changes the original tree. It's a plain value, so you can keep a copy for undo, or pause a walk, make an edit and resume.
+This package gives you a cursor for moving around a tree and editing it. It works on any tree type of your own, such as a formula or an outline, and never changes the original. The cursor is a plain value, so you can keep a copy for undo, or pause a walk, make an edit and resume.
 
-Add it with `stet add DIR local/zipper`, where DIR is this folder. Then write two functions for your tree: one that lists a node's children, and one that rebuilds a node with new children. A node has to be copyable and own its data, so it can hold a `Text` or an offset into your source, but not a `Str`.
+## Editing a tree
+Add the package with `stet add DIR local/zipper`, where DIR is this folder. Then write two functions for your tree: `children_of` lists a node's children, and `rebuild` makes the same node with new children. A node has to be copyable and own its data, so it can hold a `Text` or an offset into your source, but not a `Str`.
 
 **List every child, or else have your rebuilding function put the others back.** The cursor can't know of a child that it's never shown, so it rebuilds a node from just the listed ones. If you leave 2 out of `0(1 2 3)` and replace 1 with 9, you get `0(9 3)`. To have a walk pass over a subtree, such as a finished heading, list it and call `skip` when you're on it.
+
+Make a cursor on the root, move it, edit the node that it's on, which is called the *focus*, and ask for the new tree. To try that, save this example as src/example.stet in your program, and run `stet test src/example.stet`.
 
 ```stet
 import local/zipper { Zipper }
@@ -35,17 +38,20 @@ test "a walk renames one node and removes another" {
 }
 ```
 
-demo/simplify.stet is a formula simplifier, and demo/outline.stet is an outliner with undo.
+For longer examples, see the formula simplifier in demo/simplify.stet and the outliner with undo in demo/outline.stet.
 
 ## The calls
+A *path* lists the child to take at each step from the root, so `[]` is the root and `[0, 1]` is its first child's second child.
+
 | To look | |
 |-|-|
 | `Zipper.new(root)` | Makes a cursor on the root. |
 | `focus` | The subtree that the cursor is on. |
-| `depth()`, `path()` | How many ancestors the focus has, and the child indexes that lead to it. |
+| `depth()`, `path()` | How many ancestors the focus has, and its path. |
 | `tree(rebuild)` | The whole tree with every edit so far. The cursor stays where it is. |
 
-An impossible move returns false, and changes nothing.
+### Moving
+An impossible move returns false, changes nothing and rebuilds nothing.
 
 | To move | Goes to |
 |-|-|
@@ -53,11 +59,14 @@ An impossible move returns false, and changes nothing.
 | `up(rebuild)` | The parent. |
 | `left()`, `right()` | The previous or the next sibling. |
 | `to_root(rebuild)` | The root. It's never impossible, so it returns nothing. |
-| `go_to(path, children_of, rebuild)` | The node at a path from the root, in the tree with every edit so far. `[]` is the root. If there's no such node, nothing is rebuilt. |
+| `go_to(path, children_of, rebuild)` | The node at a path, in the tree with every edit so far. |
 | `next(children_of, rebuild)` | The next node of a depth-first walk, in which a node comes before its children. |
 | `skip(rebuild)` | The next node of that walk that isn't below the focus. |
-| `find_next(matches, children_of, rebuild)` | The next node of that walk that passes your test, such as `item => item.name == wanted`. If there's none, the cursor stays where it is and nothing is rebuilt. |
+| `find_next(matches, children_of, rebuild)` | The next node of that walk that passes your test, such as `item => item.name == wanted`. |
 
+A walk or a search has no state but the cursor's position. It visits what you add below or after the focus, and not what you add before it. After a `replace`, `next` goes into the new subtree and `skip` passes over it.
+
+### Editing
 Removing the root, or giving it a sibling, fails with `AtRoot` and changes nothing.
 
 | To edit | The cursor |
@@ -68,6 +77,9 @@ Removing the root, or giving it a sibling, fails with `AtRoot` and changes nothi
 | `remove(rebuild)` | Lands on the next sibling, or else the previous one, or else the parent. The result has the removed `subtree`, and a `landing` of `:right`, `:left` or `:parent`. |
 | `remove_and_skip(rebuild)` | Goes where `skip` would have. If there's no such node, it still removes the focus, lands as `remove` does, and returns false. |
 
+After an edit, its ancestors are *waiting* to be rebuilt. That happens when you climb to them or ask for the tree. Your `rebuild` may refuse a node by failing. You then get its failure from the call that needed the node, and the cursor is as it was before that call.
+
+### Rearranging
 A rearrangement moves the focus with all that's below it, stays on it, and returns true. If it's impossible, as each one is for the root, it returns false, changes nothing and rebuilds nothing.
 
 | To rearrange | The focus | It's impossible if |
@@ -79,15 +91,17 @@ A rearrangement moves the focus with all that's below it, stays on it, and retur
 
 Unlike an edit, a rearrangement only succeeds if `rebuild` accepts the whole resulting tree, up to the root and with earlier edits included. Otherwise you get its failure at once, and the cursor is as it was. `rebuild` is only asked about the ancestors of the old and the new place, and only as they end up. It's asked about the new ones again when you climb to them or ask for the tree.
 
-**Walks.** A walk has no state but the cursor's position. It visits what you add below or after the focus, and not what you add before it. After a `replace`, `next` goes into the new subtree and `skip` passes over it. To remove during a walk, call `remove_and_skip` in place of `next`, since `remove` may land on a node that was already visited, or on one that `next` would then pass over. Stop once it returns false, because a `next` after that may visit nodes again. A walk runs to the end of the whole tree, so to walk just one subtree, make a new cursor on it.
+### Comparing
+If your nodes have `==`, so do cursors. Two are equal if they have the same path and focus, hold equal ancestors and siblings, and have the same ancestors waiting. Which way a cursor went makes no difference, unless it climbed out of an edit. Equal cursors have the same path, focus and whole tree, and go on doing so after the same calls, within the limits under "When you compare" below.
 
-**Searches.** `find_next` doesn't test the focus, so calling it again gives the next match. It looks below the focus and then through the rest of the walk, sees your edits as a walk does, and doesn't wrap round. Your test is asked about each node once, in the walk's order, and about none after the match. The cursor only moves once there's a match, so if `rebuild` refuses a node on the way there, your test has already been asked about each node up to that match.
-
-**Removing every match.** A removal is also a move, and neither `next` nor `find_next` looks at the node that it landed on. So these two go wrong:
+## Traps
+### When you remove
+**A removal is also a move,** and neither `next` nor `find_next` looks at the node that it landed on. So these go wrong:
 - Searching and removing until a search misses leaves some matches behind. With either kind of removal, taking the 7s out of `0(7 7 7 7 1)` that way gives `0(7 7 1)`.
 - Removing and then calling `next` passes over a node. In `0(1 2 3)`, removing 1 lands on 2, and `next` goes on to 3.
+- `remove` may land on a node that the walk has already visited. So may a `remove_and_skip` that returns false, so stop the walk there.
 
-Test the focus after each removal instead, as this loop does. It uses the first example's `Node` and its two functions.
+To remove during a walk, call `remove_and_skip` in place of `next`, and then test the new focus. This loop does that, with the first example's `Node` and its two functions.
 
 ```stet
 // Removes every match below the root, with its subtree.
@@ -106,83 +120,85 @@ fn without_matches(root: Node, matches: fn(Node) -> Bool) -> Node {
 }
 ```
 
-A node is tested once, before anything below it is removed. So if your test looks at a node's children, one that only comes to match by losing some of them stays.
+It tests a node once, before anything below it is removed. So a node stays if it only comes to match by losing children.
 
-**A rearrangement is also a jump.** A walk resumes from the new place, so it passes over nodes if you move the focus forward, and meets them again if you move it back. A walk that rearranges a node each time that it meets it may never end.
+### When you walk or search
+- **A walk runs to the end of the whole tree.** To walk just one subtree, make a new cursor on it.
+- **A search doesn't test the focus, and doesn't wrap round.** Calling it again gives the next match.
+- **A search looks before it moves.** It asks your test about each node once, in order, and stops at the match. If `rebuild` then refuses a node on the way there, your test has already been asked about all of them.
+- **A rearrangement is also a jump.** A walk resumes from the new place, so it passes over nodes if you move the focus forward, and meets them again if you move it back. A walk that rearranges a node each time that it meets it may never end.
 
-**Comparing cursors.** If your nodes have `==`, so do cursors. Two are equal if they have the same path and focus, hold equal ancestors with equal siblings beside the path, and have the same ancestors waiting to be rebuilt. Equal cursors behave alike: they have the same path, focus and whole tree, and go on doing so after the same calls. Which way a cursor went makes no difference, unless it climbed out of an edit.
+### When you write `rebuild`
+- **Fail if a node can't hold the children that it's given,** as demo/simplify.stet does. If you ignore a child instead, a rearrangement into that node returns true, and a subtree is missing from the tree.
+- **Removing an only child rebuilds its parent at once.** If the parent can't be empty, `replace` that child instead. A parent with more children waits, so you can remove one operand and then insert another.
+- **If you reshape a node, call `to_root` before you use a path that you read from `tree`.** Your `rebuild` may sort the children, or put an only child in its parent's place. `tree` shows that new shape, but `path`, `go_to` and `move_to` count in the old one until the cursor climbs to that node. A rearrangement still goes to the node that the path named, and the focus is still the moved subtree.
 
-Two cursors with the same path and tree may be unequal. For instance, replacing a node with an equal one leaves its ancestors waiting, so the cursor no longer equals an earlier copy. If the place and the tree are all that you care about, write `a.path() == b.path() and a.tree(rebuild) == b.tree(rebuild)`.
-
-`==` takes it that equal nodes have equal children. So only compare cursors that were given the same `children_of`, and if your node has an `equals` of its own, have it compare the children. A cursor can't be the key of a Map or a Set, so use its path and tree for that.
-
-**Nodes with a fixed number of children.** Have `rebuild` fail if a node can't hold the children that it's given, as demo/simplify.stet does. You get that failure from the call that needed the node, and the cursor is as it was before that call. A parent is usually only rebuilt when you climb to it or ask for the tree, so you can remove one operand and insert another in between. Removing an only child rebuilds its parent at once, so `replace` that one instead. Only the ancestors of an edit or of a rearrangement's two places, and a node that's given a child, are ever rebuilt.
-
-**A `rebuild` that reshapes.** It may sort the children, or put an only child in its parent's place. A rearrangement still goes to the node that the path named, and the focus is still the moved subtree. But paths count in the tree as the cursor sees it, and an edited ancestor only takes its new shape once the cursor climbs to it. Until then, `path`, `go_to` and `move_to` count children as they were before that reshaping, and `tree` shows them after it. So call `to_root` before you use a path that you read from `tree`.
+### When you compare
+- **Only compare cursors that were given the same `children_of`, and whose nodes' equality covers their children.** `==` takes it that equal nodes have equal children, so an `equals` of your own has to compare them.
+- **Two cursors with the same path and tree may be unequal.** For instance, replacing a node with an equal one leaves its ancestors waiting. If the place and the tree are all that you care about, write `a.path() == b.path() and a.tree(rebuild) == b.tree(rebuild)`.
+- **A cursor can't be the key of a Map or a Set.** Use its path and tree for that.
 
 ## What it costs
-`left`, `right`, `replace` and inserting a sibling take constant time (amortized). Going down lists one node's children, and going up rebuilds one node if there's an edit below it. Nothing recurses, so there's no limit on depth. Copying a cursor copies the focus, its ancestors and all of their children.
+These figures are for the first example's `Node`, which has a short `Text` name and `Frozen` children, in a program from `stet build`. They vary with the machine, and with how much work it is to copy a node.
 
-`find_next` takes time in proportion to the same steps of a walk. Going through every match in a tree of a million nodes takes about as long as walking it, or up to about twice as long if most nodes match.
+Stet copies a value with all that it owns, so **keep a large or deep tree's children in a `Frozen`.** Then a walk of a million nodes takes about 0.1 s, whatever the tree's shape. A plain `List<Node>` gives the same answers, but each step down copies the subtree. That takes about 0.6 s for a balanced tree of a million nodes, and it grows with the square of the depth, so a chain of 5,000 needs 800 MB.
 
-With `Frozen` children, `go_to` and the rearrangements take time in proportion to the nodes on the old and the new path and their children, whatever the size of the moved subtree. Moving a node from one end to the other of a chain of a million, or of a million siblings, takes well under a second. Even `move_earlier` and `move_later` pay for the whole path, so use `move_to` to go far.
+With `Frozen` children, the calls cost this much:
+- `left`, `right`, `replace` and inserting a sibling take constant time on average.
+- Going down lists one node's children, and going up rebuilds one node if it's waiting. Nothing recurses, so there's no limit on depth.
+- Going through every match with `find_next` takes about as long as a walk, or up to twice as long if most nodes match.
+- `go_to` and the rearrangements pay for the nodes on the old and the new path and their children, but not for the size of the moved subtree. Moving a node from end to end of a chain or a row of a million takes well under a second.
+- `==` takes about 10 ms at a depth of 100,000. It goes through the tree at most twice, and at most once more for each edit that either cursor has made, or four times for a rearrangement.
 
-`==` takes about as long as comparing the two paths and whole trees: under 10 ms at a depth of 100,000. It goes through the tree at most twice, and at most once more for each edit that either cursor has made, or four times for a rearrangement. Those extra passes are only over ancestors that the cursor went down into after an edit, or reached by a rearrangement, so **one kind of history is slow to compare: editing at many depths on the way down,** whether you replace each ancestor, change its siblings or rearrange it. That grows with the square of the depth, and takes about 6 s for 20,000. Compare the paths and the trees instead, as above, which takes about 15 ms.
+These habits are slow in a large tree.
 
-Five things are slow if you repeat them:
-- `append_child` and `prepend_child` list and rebuild all of the focus's children, so 40,000 calls on one node take about 4 s. To add many, go down to a child and call `insert_left` or `insert_right`, which add a million in about 0.1 s.
-- `path`, and a step that finds that the walk is over, take time in proportion to the depth.
-- A search that finds nothing goes through the rest of the walk each time.
-- `down` lists all of the focus's children, so going down to each of 40,000 by its index, and `up` again, takes about 40 s. Go down once and step `right`, which takes about 2 ms.
-- Each copy of a cursor has its own list of the siblings, even with `Frozen` children, so keeping 1,000 for undo among 100,000 siblings with Text names takes about 5 GB. Keeping each edited `tree` costs as much. Keep one cursor, and just what it takes to reverse each edit. For a `replace`, that's `path()` and the old `focus`: to undo it, `go_to` the path and `replace` again. Then the same 1,000 take under 30 MB.
-
-Stet copies a value with all that it owns, so **keep a large or deep tree's children in a `Frozen`**, as above. Then a walk takes time in proportion to the number of nodes, about 0.1 s for a million, whatever the shape. A plain `List<Node>` gives the same answers, but each step down copies the subtree. That's about 0.4 s for a balanced tree of a million nodes, but it grows with the square of the depth: a chain of 5,000 takes 400 MB.
+| The habit | Why it's slow | What to do instead |
+|-|-|-|
+| Adding many children with `append_child` or `prepend_child` | Each call lists and rebuilds all of the children, so 40,000 calls on one node take 14 to 17 s. | Go down to a child and insert siblings. A million take about 0.1 s. |
+| Going `down` to each child by its index, and `up` again | Each `down` lists all of the children, so 40,000 take 30 to 40 s. | Go down once and step `right`, which takes about 1 ms. |
+| Keeping a cursor or an edited `tree` for each undo | A cursor's copy has its own focus, ancestors and lists of their children, even with `Frozen`. Keeping 1,000 cursors or trees among 100,000 siblings takes about 5 GB. | Keep just what reverses each edit. For a `replace`, keep `path()` and the old `focus`, and undo it with `go_to` and `replace`. The same 1,000 take under 30 MB. |
+| Comparing cursors that edited or rearranged at many depths on the way down | Each ancestor that a cursor entered after an edit, or reached by a rearrangement, adds a pass. That grows with the square of the depth, to about 5 s at 20,000. | Compare the paths and the trees, which takes about 10 ms. |
+| Going far with `move_earlier` or `move_later` | Each call pays for the whole path. | Call `move_to` once. |
+| Repeating `path`, a step at the end of a walk, or a search that finds nothing | The first two take time in proportion to the depth, and the search goes through the rest of the walk. | Keep the answer. |
 
 ## What's proved
-The proofs don't look at your own functions. They assume that you always pass the same `children_of` and `rebuild`, and that those and a search's test return, have no side effects, and give the same answer each time. `rebuild` may refuse a node.
+The proofs don't look at your own functions. They assume that you always pass the same `children_of` and `rebuild`, and that those and a search's test return, have no side effects, and give the same answer each time. They're checked for a tree of plain Lists, one with Frozen children, and one that stands for any tree, whose nodes are numbers and whose functions are unknown.
 
-Below, the subtrees that are *ahead* are those that a walk has yet to visit once it's done with the focus and all that's below it.
-
-**With any `rebuild`.** Paths here count in the tree as the cursor sees it, which differs from what `tree` returns if `rebuild` reshapes a node.
-- Any series of moves without an edit, followed by `to_root`, gives the original tree.
+**These hold with any `rebuild`,** even one that refuses or reshapes a node. Paths here count in a waiting node's old shape, as the trap above says.
+- If you only move about and then go to the root, you get the original tree.
 - No move changes what `tree` returns, so none loses an edit. A move only fails if `tree` would.
-- An unedited walk from the root of a finite tree visits each node once, in the order of plain recursion, and ends. A walk that resumes after edits does the same for the focus's subtree and then for each one that's ahead, unless `rebuild` refuses a node.
-- `skip` and `remove_and_skip` go to the first subtree that's ahead, and keep the rest in order. They return false only if there's none. `next` does the same, but goes to the focus's children first.
-- A `find_next` that returns true is on the first match that plain recursion finds below the focus or ahead of it.
-- A search gives the same answer as a loop that calls `next` and tests each node, unless one of them fails. If the answer is true, they end on the same node, with the same path and the same whole tree.
-- `replace`, `remove` and the calls that add a node don't change what's ahead, except that `insert_right` puts its subtree first, and a `remove` that lands on the next sibling moves onto the first.
-- `down`, `up`, `left`, `right`, `to_root`, `go_to` and the edits leave the cursor at the path that the tables above give. For `remove_and_skip`, the path is only proved when it returns false.
+- A call that fails, and a move or a rearrangement that returns false, leaves the cursor exactly as it was. A `go_to`, a search or a rearrangement that returns false rebuilds nothing.
+- An unedited walk from the root of a finite tree visits each node once, in the order of plain recursion, and ends. One that resumes after edits does the same for the focus and all that it has yet to visit, unless `rebuild` refuses a node.
+- `next`, `skip` and `remove_and_skip` go to the next subtree of the walk, keep the later ones in order, and return false only if there's none.
+- The other edits don't change which subtrees come after the focus, except that `insert_right` adds its own, and `remove` may land on the first of them.
+- A search that returns true is on the first match after the focus. It gives the same answer as calling `next` and testing each node, unless one of the two fails, and after a match they have the same focus, path and whole tree.
+- `down`, `up`, `left`, `right`, `to_root`, `go_to` and the edits leave the cursor at the path that the tables give. For `remove_and_skip`, that's only proved when it returns false.
 - After a rearrangement that returns true, `tree` succeeds, and the focus is the same subtree, at the path that the tables give.
-- A move or a rearrangement that returns false, and any call that fails, leaves the cursor exactly as it was. A `go_to`, a `find_next` or a rearrangement that returns false rebuilds nothing.
 - The moves, the edits and `tree` only rebuild the ancestors of an edit or of a moved subtree, and a node that's given a child.
-- `==` gives the answer that comparing the focus, every ancestor, all of their siblings and which ones are waiting would. Equal cursors have the same path, focus and whole tree, and the same subtrees ahead. This is for nodes that are only equal if they're exactly the same, which leaves out floats, Maps, Sets and an `equals` of your own.
+- `==` answers as comparing every ancestor would, although it passes over some. Equal cursors have the same path, focus and whole tree, and the same subtrees left to walk. This is for nodes that are only equal if they're exactly the same, which leaves out floats, Maps, Sets and an `equals` of your own.
 - No index in the package goes out of range, and none of its arithmetic overflows.
 
-**With an ordinary `rebuild`.** That's one whose result has exactly the children that it was given, and for which rebuilding that result is the same as rebuilding the original node. One that sorts the children, puts an only child in its parent's place, or ignores children that a node has no room for isn't ordinary. These hold whenever `tree` would succeed before the call:
-- Each edit does to the whole tree what plain recursion down the cursor's path would, and fails only if that would. Every other branch stays as it was.
-- The focus is the subtree that the whole tree has at `path()`, and the subtrees that are ahead are the later siblings of the focus and of its ancestors. `right` moves, and `remove` lands on the right, exactly when that tree has a next sibling there.
-- `go_to` returns true exactly when that tree has a node at the path. A rearrangement returns false exactly when it's impossible in that tree, and otherwise fails or reaches its destination.
-- A rearrangement never loses, doubles or disturbs another node: apart from the moved subtree, the tree is as it was. This one also needs any node that's rebuilt from its own children to come back unchanged, or be refused.
+**These need an ordinary `rebuild`,** and a tree that it accepts before the call. An *ordinary* one, like the example's, returns a node with exactly the children that it was given, and rebuilding that result is the same as rebuilding the original node. One that sorts, collapses or ignores children isn't ordinary.
+- Each edit changes the whole tree as plain recursion down the cursor's path would, and fails only if that would. Every other branch stays as it was.
+- The cursor agrees with the whole tree about what's at `path()` and which subtrees come after it. `right` moves, and `remove` lands on the right, exactly when that tree has a next sibling there.
+- `go_to` returns true exactly when the tree has a node at the path. A rearrangement returns false exactly when it's impossible, and otherwise fails or reaches its destination.
+- A rearrangement never loses, doubles or disturbs another node. This also needs any node that's rebuilt from its own children to come back unchanged, or be refused.
 
-So have `rebuild` fail when a node has no room for a child. If it ignores the child instead, a rearrangement into that node returns true, and a subtree is missing from the tree.
-
-That an edit can't disturb the original tree or an earlier cursor follows from the language, in which each variable has its own value. It's tested too.
-
-The claims are in zipper.stet, machinery/ and laws/, and the definitions and lemmas that they use are in theory/. proved.stet checks them for a tree of plain Lists, one with Frozen children, and one that stands for any tree, whose nodes are numbers and whose functions are unknown.
+An edit can't disturb the original tree or an earlier cursor, because in Stet each variable has its own value. That's tested too.
 
 ## What's only tested
-- That the failure you get is the one that `rebuild` gave.
-- That an edit's ancestors are each rebuilt once, and only when the cursor climbs out of them, you ask for the tree or you rearrange.
-- What an edit does to the whole tree while `rebuild` would refuse it, as between removing one operand and inserting another, or when `rebuild` isn't ordinary.
-- That a search asks its test about each node once, in order, and about none after the match.
-- That a search ends. Like a walk, it may not in an endless tree, which is why `stet add` mentions one loop that may not terminate.
-- That while `rebuild` would refuse the tree, a search fails just when the walk to its match would.
-- That a rearrangement only asks `rebuild` about the old and the new ancestors, as they end up, and so only fails if the resulting tree is refused.
-- Which jumps and rearrangements are impossible while `rebuild` would refuse the tree or isn't ordinary, and what a rearrangement does to the whole tree then.
-- That two cursors are equal just when no call can tell them apart, and that equal ones stay equal after the same calls.
-- That the loop for removing every match leaves none below the root, and removes nothing else. test/removal.sh takes it from this page, compares it with plain recursion on generated trees, and gives it ten seconds for a million leaves.
-- The costs. test/large.stet walks, searches, edits and rearranges trees of a million nodes. It gives each trial of searches, rearrangements or undoing ten seconds, but sets no other limit on time or memory. test/deep_sum.stet gives each comparison of cursors a second, and tests/comparisons.tests counts the nodes that `==` compares after generated steps.
+The tests take generated steps with a cursor and with a simple model, and compare every answer, path and tree. They use plain and Frozen children, make each call of `rebuild` fail in turn, and try a `rebuild` that sorts, one that collapses and one that needs exactly two children. These rules are only tested:
+- The failure that you get is the one that `rebuild` gave.
+- An edit's ancestors are each rebuilt once, and only when you climb out of them, ask for the tree or rearrange.
+- A rearrangement only asks `rebuild` about the old and the new ancestors, as they end up, and so only fails if the resulting tree is refused.
+- If `rebuild` isn't ordinary, or would refuse the tree as it stands, the cursor and the model still agree on what an edit or a rearrangement does, and on which jumps and rearrangements are impossible.
+- A search asks your test about each node once, in order, and about none after the match. If `rebuild` would refuse the tree, it fails just when the walk to its match would.
+- A search ends. Like a walk, it may not in an endless tree, which is why `stet add` mentions one loop that may not terminate.
 
-All but the comparisons, that loop and the costs are checked against a simple model, which also checks every call's answer, path and tree. It runs on generated trees and steps, with plain and with Frozen children, and makes each call of `rebuild` fail in turn. It also runs with a `rebuild` that sorts the children, one that puts an only child in its parent's place, and one that refuses any node without exactly two.
+These have tests of their own, and no proof:
+- Two cursors are equal just when no call can tell them apart, and equal ones stay equal after the same calls.
+- The loop for removing every match leaves none below the root, and removes nothing else. The tests take both examples from this page.
+- Large trees are quick. Each trial of searching, rearranging, undoing or that loop has ten seconds for a million nodes. A comparison has a second at a depth of 100,000, and a test counts its passes. Walks of a million nodes are run with no limit on time, and no test measures memory.
+- A new program with an empty cache can add the package, upgrade to it and release, with nothing unproved. slow/claims.sh also repeats the proofs in an installed copy. It takes a few minutes, so `stet test --scripts` leaves it out: run it from this folder after changing the code or a claim.
 
-Installing is tested too, each time in a new program with an empty cache. The scripts in test/ add the package, upgrade to it, check that the installed copy's guards are all proved, run the first example above, and release a program that uses it. slow/claims.sh proves the installed copy's claims. It takes a few minutes, so `stet test --scripts` leaves it out: run it from this folder after changing the code or a claim.
+AGENTS.md says where the code, the proofs and the tests are.
